@@ -1,0 +1,1 @@
+fn main() { Console.print("IN GRANDFATHER'S SHOES") }
