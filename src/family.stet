@@ -1,7 +1,8 @@
-// The family's record: who lived and when. Only this module can write to it, so the claims on
-// `Family` hold for every game.
+// The family's record: who lived, what they chose, and what the children made of it. Only this
+// module can write to it, so the claims on `Family` hold for every game.
 import time { Date }
 import ./calendar
+import ./ways { Way }
 
 const age_of_majority = 18
 
@@ -9,6 +10,9 @@ pub type Sex = female | male
 
 // A position in `Family.people`.
 pub type PersonId = Size
+
+// A position in `Family.events`.
+pub type EventId = Size
 
 pub data Person {
   name: Text,
@@ -26,7 +30,58 @@ pub fn Person.is_living_adult(self, day: Date) -> Bool {
   @is_alive(day) and @age(day) >= age_of_majority
 }
 
-pub type Family { pub readonly today: Date, pub readonly people: List<Person> = [] }
+pub fn Person.is_impressionable(self, day: Date) -> Bool { 5 <= @age(day) <= 17 }
+
+// The years in which a lesson goes deepest.
+fn Person.is_tender(self, day: Date) -> Bool { 7 <= @age(day) <= 12 }
+
+// How a choice looked at first, and the day on which it proved to be the opposite, if it did.
+pub data Outcome { began_well: Bool, turns: Date? = none }
+
+pub fn Outcome.has_turned(self, day: Date) -> Bool { @turns is some(turns) and turns <= day }
+
+pub fn Outcome.looks_good(self, day: Date) -> Bool {
+  // Nobody can see the later result before its day, and everybody can from then on.
+  claim if @turns is none { result == @began_well }
+  claim if @turns is some(turns) {
+    result == if day < turns { @began_well } else { not @began_well }
+  }
+
+  @began_well != @has_turned(day)
+}
+
+pub data Deed { actor: PersonId, way: Way, witnesses: List<PersonId>, outcome: Outcome }
+
+pub data Event { date: Date, deed: Deed }
+
+pub type Depth = Int where 1 <= it <= 3
+
+// `way` is the one that the child now prefers.
+pub data Lesson { child: PersonId, event: EventId, date: Date, way: Way, depth: Depth }
+
+// Returns what a child makes of an event on `day`, or none if they're too young or too old to care.
+fn lesson_from(
+  people: [Person],
+  child: PersonId,
+  event: EventId,
+  deed: Deed,
+  day: Date,
+) -> Lesson? {
+  if not people[child].is_impressionable(day) { return none }
+  way = if deed.outcome.looks_good(day) { deed.way } else { deed.way.opposite() }
+  Lesson { child, event, date: day, way, depth: if people[child].is_tender(day) { 3 } else { 2 } }
+}
+
+fn are_alive(people: [Person], ids: [PersonId], day: Date) -> Bool {
+  ids.all(id => id < people.size and people[id].is_alive(day))
+}
+
+pub type Family {
+  pub readonly today: Date,
+  pub readonly people: List<Person> = [],
+  pub readonly events: List<Event> = [],
+  pub readonly lessons: List<Lesson> = [],
+}
   // Everyone was born by today, to a parent who was alive and grown up.
   claim every person in @people { person.born <= @today and person.born < person.dies }
   claim every id, person in @people {
@@ -34,8 +89,40 @@ pub type Family { pub readonly today: Date, pub readonly people: List<Person> = 
       parent < id and @people[parent].is_living_adult(person.born)
     }
   }
-  // Time never runs backwards.
+  // Each choice was made by a living adult, in front of living people.
+  claim every event in @events {
+    event.date <= @today
+      and event.deed.actor < @people.size
+      and @people[event.deed.actor].is_living_adult(event.date)
+      and are_alive(@people, event.deed.witnesses, event.date)
+  }
+  // A lesson is learned at an impressionable age, from an event that has happened.
+  claim every lesson in @lessons {
+    lesson.child < @people.size
+      and lesson.event < @events.size
+      and @events[lesson.event].date <= lesson.date
+      and lesson.date <= @today
+      and 5 <= @people[lesson.child].age(lesson.date) <= 17
+  }
+  // The child witnessed that event.
+  claim every lesson in @lessons {
+    lesson.date == @events[lesson.event].date
+      and @events[lesson.event].deed.witnesses.has(lesson.child)
+  }
+  // The child copies what looked good on the day of the lesson, and rebels against what didn't.
+  claim every lesson in @lessons {
+    lesson.way.theme == @events[lesson.event].deed.way.theme
+      and (lesson.way == @events[lesson.event].deed.way)
+        == @events[lesson.event].deed.outcome.looks_good(lesson.date)
+  }
+  // Time never runs backwards, and no event or lesson is ever changed or forgotten.
   claim every method { old @today <= @today }
+  claim every method {
+    (old @events).size <= @events.size and @events[..(old @events).size] == old @events
+  }
+  claim every method {
+    (old @lessons).size <= @lessons.size and @lessons[..(old @lessons).size] == old @lessons
+  }
 
 pub fn Family.new(today: Date) -> Family { Family { today } }
 
@@ -63,4 +150,16 @@ pub fn Family.children(self, parent: PersonId) -> List<PersonId> {
   }
 
   children
+}
+
+// Records a choice that's made today, and what the children who see it learn.
+pub fn Family.decide(edit self, take deed: Deed) -> EventId {
+  require deed.actor < @people.size and @people[deed.actor].is_living_adult(@today)
+  require are_alive(@people, deed.witnesses, @today)
+
+  event = @events.size
+  learned = deed.witnesses.filter_map(child => lesson_from(@people, child, event, deed, @today))
+  @events.push(Event { date: @today, deed })
+  @lessons.append(learned)
+  event
 }

@@ -27,3 +27,40 @@ test "a life includes the day of birth, and not the day of death" {
   expect not person.is_alive(date(1860, 6, 14)) and person.is_alive(date(1860, 6, 15))
   expect person.is_alive(date(1935, 8, 31)) and not person.is_alive(date(1935, 9, 1))
 }
+
+const worked = Outcome { began_well: true }
+const hurt = Outcome { began_well: false }
+
+fn deed_by(actor: PersonId, way: Way, outcome: Outcome, witnesses: List<PersonId>) -> Deed {
+  Deed { actor, way, witnesses, outcome }
+}
+
+test "a child copies what worked, and rebels against what hurt" {
+  var family = household()
+  _ = family.decide(deed_by(anton, :daring, worked, [ida]))
+  _ = family.decide(deed_by(anton, :wandering, hurt, [ida]))
+  expect family.lessons.map(lesson => lesson.way) == [:daring, :rootedness]
+}
+
+test "a child who wasn't there learns nothing" {
+  var family = household()
+  _ = family.decide(deed_by(anton, :daring, worked, []))
+  expect family.lessons.is_empty()
+}
+
+test "how deep a lesson goes depends on the child's age" {
+  (age, depth) = each((4, 0), (5, 2), (6, 2), (7, 3), (12, 3), (13, 2), (17, 2), (18, 0))
+  var family = household()
+  family.wait_until(date(1891 + age, 7, 1))
+  _ = family.decide(deed_by(anton, :pride, worked, [tom]))
+  expect family.lessons.sum(lesson => lesson.depth) == depth
+}
+
+test "a lesson stands when the choice turns out differently" {
+  var family = household()
+  _ = family.decide(deed_by(anton, :daring, Outcome { began_well: true, turns: date(1897, 1, 1) }, [
+    ida,
+  ]))
+  family.wait_until(date(1898, 1, 1))
+  expect family.lessons.map(lesson => lesson.way) == [:daring]
+}

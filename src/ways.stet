@@ -1,0 +1,34 @@
+// The four things that a family decides about, and the two ways of deciding each.
+
+pub type Theme = money | home | quarrels | celebrations
+
+pub table Way | theme: Theme {
+  thrift      | :money
+  daring      | :money
+  rootedness  | :home
+  wandering   | :home
+  peacemaking | :quarrels
+  pride       | :quarrels
+  reserve     | :celebrations
+  festivity   | :celebrations
+}
+
+pub fn Way.opposite(self) -> Way {
+  claim result != self and result.theme == @theme
+
+  match self {
+    :thrift => :daring
+    :daring => :thrift
+    :rootedness => :wandering
+    :wandering => :rootedness
+    :peacemaking => :pride
+    :pride => :peacemaking
+    :reserve => :festivity
+    :festivity => :reserve
+  }
+}
+
+test "each theme has exactly two ways" {
+  theme = each(Theme.all)
+  expect Way.all.count(way => way.theme == theme) == 2
+}
