@@ -54,22 +54,33 @@ pub data Deed { actor: PersonId, way: Way, witnesses: List<PersonId>, outcome: O
 
 pub data Event { date: Date, deed: Deed }
 
+// Someone tells the story of a choice of their own.
+pub data Telling { date: Date, event: EventId, listeners: List<PersonId> }
+
+pub type Source = witnessed | told
+
 pub type Depth = Int where 1 <= it <= 3
 
 // `way` is the one that the child now prefers.
-pub data Lesson { child: PersonId, event: EventId, date: Date, way: Way, depth: Depth }
-
-// Returns what a child makes of an event on `day`, or none if they're too young or too old to care.
-fn lesson_from(
-  people: [Person],
+pub data Lesson {
   child: PersonId,
   event: EventId,
-  deed: Deed,
-  day: Date,
-) -> Lesson? {
-  if not people[child].is_impressionable(day) { return none }
-  way = if deed.outcome.looks_good(day) { deed.way } else { deed.way.opposite() }
-  Lesson { child, event, date: day, way, depth: if people[child].is_tender(day) { 3 } else { 2 } }
+  date: Date,
+  source: Source,
+  way: Way,
+  depth: Depth,
+}
+
+table depth_of(source: Source, is_tender: Bool) -> Depth {
+  :witnessed | true  => 3
+  :witnessed | false => 2
+  :told      | true  => 2
+  :told      | false => 1
+}
+
+// Returns the way that a child who judges this deed on `day` comes to prefer.
+pub fn Deed.teaches(self, day: Date) -> Way {
+  if @outcome.looks_good(day) { @way } else { @way.opposite() }
 }
 
 fn are_alive(people: [Person], ids: [PersonId], day: Date) -> Bool {
@@ -80,6 +91,7 @@ pub type Family {
   pub readonly today: Date,
   pub readonly people: List<Person> = [],
   pub readonly events: List<Event> = [],
+  pub readonly tellings: List<Telling> = [],
   pub readonly lessons: List<Lesson> = [],
 }
   // Everyone was born by today, to a parent who was alive and grown up.
@@ -96,6 +108,14 @@ pub type Family {
       and @people[event.deed.actor].is_living_adult(event.date)
       and are_alive(@people, event.deed.witnesses, event.date)
   }
+  // Each story was told after it happened, while the teller and the listeners were alive.
+  claim every telling in @tellings {
+    telling.event < @events.size
+      and @events[telling.event].date <= telling.date
+      and telling.date <= @today
+      and @people[@events[telling.event].deed.actor].is_alive(telling.date)
+      and are_alive(@people, telling.listeners, telling.date)
+  }
   // A lesson is learned at an impressionable age, from an event that has happened.
   claim every lesson in @lessons {
     lesson.child < @people.size
@@ -104,10 +124,17 @@ pub type Family {
       and lesson.date <= @today
       and 5 <= @people[lesson.child].age(lesson.date) <= 17
   }
-  // The child witnessed that event.
+  // On the day of the lesson, the child either witnessed that event or was told about it.
   claim every lesson in @lessons {
-    lesson.date == @events[lesson.event].date
-      and @events[lesson.event].deed.witnesses.has(lesson.child)
+    match lesson.source {
+      :witnessed => lesson.date == @events[lesson.event].date
+        and @events[lesson.event].deed.witnesses.has(lesson.child)
+      :told => @tellings.any(
+        telling => telling.event == lesson.event
+          and telling.date == lesson.date
+          and telling.listeners.has(lesson.child)
+      )
+    }
   }
   // The child copies what looked good on the day of the lesson, and rebels against what didn't.
   claim every lesson in @lessons {
@@ -152,14 +179,48 @@ pub fn Family.children(self, parent: PersonId) -> List<PersonId> {
   children
 }
 
+// Returns what a child makes of a deed today, or none if they're too young or too old to care.
+fn Family.lesson_for(self, child: PersonId, event: EventId, deed: Deed, source: Source) -> Lesson? {
+  person = @people[child]
+  if not person.is_impressionable(@today) { return none }
+  depth = depth_of(source, person.is_tender(@today))
+  Lesson { child, event, date: @today, source, way: deed.teaches(@today), depth }
+}
+
 // Records a choice that's made today, and what the children who see it learn.
 pub fn Family.decide(edit self, take deed: Deed) -> EventId {
   require deed.actor < @people.size and @people[deed.actor].is_living_adult(@today)
   require are_alive(@people, deed.witnesses, @today)
 
+  // Every witness of an impressionable age learns from it.
+  claim every child in (old deed).witnesses {
+    if @people[child].is_impressionable(@today) {
+      @lessons.any(lesson => lesson.child == child and lesson.event == result)
+    }
+  }
+
   event = @events.size
-  learned = deed.witnesses.filter_map(child => lesson_from(@people, child, event, deed, @today))
+  learned = deed.witnesses.filter_map(child => @lesson_for(child, event, deed, :witnessed))
   @events.push(Event { date: @today, deed })
   @lessons.append(learned)
   event
+}
+
+// Records that the person who made a choice tells its story today, and what the listeners learn.
+pub fn Family.tell(edit self, event: EventId, listeners: [PersonId]) {
+  require event < @events.size and @people[@events[event].deed.actor].is_alive(@today)
+  require are_alive(@people, listeners, @today)
+
+  // Every listener of an impressionable age learns from it.
+  claim every child in listeners {
+    if @people[child].is_impressionable(@today) {
+      @lessons.any(
+        lesson => lesson.child == child and lesson.event == event and lesson.date == @today
+      )
+    }
+  }
+
+  learned = listeners.filter_map(child => @lesson_for(child, event, @events[event].deed, :told))
+  @tellings.push(Telling { date: @today, event, listeners })
+  @lessons.append(learned)
 }

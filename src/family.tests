@@ -64,3 +64,22 @@ test "a lesson stands when the choice turns out differently" {
   family.wait_until(date(1898, 1, 1))
   expect family.lessons.map(lesson => lesson.way) == [:daring]
 }
+
+test "a story is judged by what can be seen on the day it's told" {
+  (day, way) = each((date(1896, 12, 31), Way.daring), (date(1897, 1, 1), Way.thrift))
+  var family = household()
+  outcome = Outcome { began_well: true, turns: date(1897, 1, 1) }
+  event = family.decide(deed_by(anton, :daring, outcome, []))
+  family.wait_until(day)
+  family.tell(event, [tom])
+  expect family.lessons == [Lesson { child: tom, event, date: day, source: :told, way, depth: 1 }]
+}
+
+test "a story can reach a child who was born after it happened" {
+  var family = household()
+  event = family.decide(deed_by(anton, :festivity, worked, []))
+  family.wait_until(date(1920, 1, 1))
+  grandchild = family.add(born_in(1912, "Vera", :female, ida))
+  family.tell(event, [ida, grandchild])
+  expect family.lessons.map(lesson => (lesson.child, Int(lesson.depth))) == [(grandchild, 2)]
+}
