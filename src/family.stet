@@ -2,7 +2,7 @@
 // module can write to it, so the claims on `Family` hold for every game.
 import time { Date }
 import ./calendar
-import ./ways { Way }
+import ./ways { Theme, Way }
 
 const age_of_majority = 18
 
@@ -52,7 +52,24 @@ pub fn Outcome.looks_good(self, day: Date) -> Bool {
 
 pub data Deed { actor: PersonId, way: Way, witnesses: List<PersonId>, outcome: Outcome }
 
-pub data Event { date: Date, deed: Deed }
+// What a choice owed to the chooser's childhood.
+pub type Motive =
+  | free                          // No lesson had a hold on it.
+  | habit(Lesson)                 // It came easily.
+  | defiance(Lesson, years: Int)  // It overcame a reluctance, at the price of years of life.
+
+pub fn Motive.origin(self) -> Lesson? {
+  match self {
+    :free => none
+    :habit(lesson) | :defiance(lesson, _) => lesson
+  }
+}
+
+pub fn Motive.price(self) -> Int {
+  if self is :defiance(_, years) { years } else { 0 }
+}
+
+pub data Event { date: Date, deed: Deed, motive: Motive }
 
 // Someone tells the story of a choice of their own.
 pub data Telling { date: Date, event: EventId, listeners: List<PersonId> }
@@ -82,6 +99,10 @@ table depth_of(source: Source, is_tender: Bool) -> Depth {
 pub fn Deed.teaches(self, day: Date) -> Way {
   if @outcome.looks_good(day) { @way } else { @way.opposite() }
 }
+
+// A family trait in one person. `origin` is the deepest of the lessons that pull its way, and
+// `strength` is how far those outweigh the ones that pull against it.
+pub data Leaning { origin: Lesson, strength: Int }
 
 fn are_alive(people: [Person], ids: [PersonId], day: Date) -> Bool {
   ids.all(id => id < people.size and people[id].is_alive(day))
@@ -142,6 +163,23 @@ pub type Family {
       and (lesson.way == @events[lesson.event].deed.way)
         == @events[lesson.event].deed.outcome.looks_good(lesson.date)
   }
+  // A habit or a reluctance comes from the chooser's own lesson, about an earlier event. A habit
+  // follows that lesson, and a defiance goes against it and is never free.
+  claim every id, event in @events {
+    if event.motive.origin() is some(origin) {
+      @lessons.has(origin)
+        and origin.child == event.deed.actor
+        and origin.event < id
+        and origin.date <= event.date
+    }
+  }
+  claim every event in @events {
+    match event.motive {
+      :free => true
+      :habit(origin) => event.deed.way == origin.way
+      :defiance(origin, years) => event.deed.way == origin.way.opposite() and years >= 1
+    }
+  }
   // Time never runs backwards, and no event or lesson is ever changed or forgotten.
   claim every method { old @today <= @today }
   claim every method {
@@ -179,6 +217,65 @@ pub fn Family.children(self, parent: PersonId) -> List<PersonId> {
   children
 }
 
+// Returns the total depth of a person's lessons in favor of a way.
+fn Family.pull(self, person: PersonId, way: Way) -> Int {
+  @lessons
+    .filter(lesson => lesson.child == person and lesson.way == way)
+    .sum(lesson => lesson.depth)
+}
+
+// Returns the trait that a person's childhood gave them, or none if their lessons cancel out.
+pub fn Family.leaning(self, person: PersonId, theme: Theme) -> Leaning? {
+  claim (result is none) == (@pull(person, theme.ways().0) == @pull(person, theme.ways().1))
+  claim if result is some(leaning) {
+    @lessons.has(leaning.origin)
+      and leaning.origin.child == person
+      and leaning.origin.way.theme == theme
+      and leaning.strength >= 1
+      and leaning.strength
+        == @pull(person, leaning.origin.way) - @pull(person, leaning.origin.way.opposite())
+  }
+
+  (one, other) = theme.ways()
+  balance = @pull(person, one) - @pull(person, other)
+  if balance == 0 { return none }
+  way = if balance > 0 { one } else { other }
+  in_favor = @lessons.filter(lesson => lesson.child == person and lesson.way == way)
+  Leaning { origin: try in_favor.max_by(lesson => lesson.depth), strength: balance.abs() }
+}
+
+// Returns the event in which a person overcame their reluctance about a theme, if they have.
+pub fn Family.overcoming(self, person: PersonId, theme: Theme) -> EventId? {
+  @events.find_where(
+    event => event.deed.actor == person
+      and event.deed.way.theme == theme
+      and event.motive is :defiance(_, _)
+  )
+}
+
+// Returns what it would mean for a person to choose this way now.
+pub fn Family.motive_for(self, person: PersonId, way: Way) -> Motive {
+  // There's a price exactly when a person's lessons weigh against the choice, and they haven't paid
+  // it before. It's a year for each unit of the difference.
+  claim result.price()
+    == if @overcoming(person, way.theme) is none {
+      max(@pull(person, way.opposite()) - @pull(person, way), 0)
+    } else {
+      0
+    }
+
+  if @overcoming(person, way.theme) is not none { return :free }
+  leaning = @leaning(person, way.theme) else return :free
+  if leaning.origin.way == way {
+    :habit(leaning.origin)
+  } else {
+    :defiance(leaning.origin, leaning.strength)
+  }
+}
+
+// Returns the day on which a person will die if they pay this many years.
+fn Person.dies_after_paying(self, years: Int) -> Date { calendar.months_after(@dies, -12 * years) }
+
 // Returns what a child makes of a deed today, or none if they're too young or too old to care.
 fn Family.lesson_for(self, child: PersonId, event: EventId, deed: Deed, source: Source) -> Lesson? {
   person = @people[child]
@@ -187,10 +284,25 @@ fn Family.lesson_for(self, child: PersonId, event: EventId, deed: Deed, source: 
   Lesson { child, event, date: @today, source, way: deed.teaches(@today), depth }
 }
 
-// Records a choice that's made today, and what the children who see it learn.
+// Records a choice that's made today, its price, and what the children who see it learn.
 pub fn Family.decide(edit self, take deed: Deed) -> EventId {
   require deed.actor < @people.size and @people[deed.actor].is_living_adult(@today)
   require are_alive(@people, deed.witnesses, @today)
+  require @today < @people[deed.actor].dies_after_paying(@motive_for(deed.actor, deed.way).price())
+
+  spec actor = (old deed).actor
+  spec way = (old deed).way
+
+  // The choice is recorded as it was made.
+  claim result == (old @events).size and @events[result].deed == old deed
+
+  // The chooser pays the price that `motive_for` gave, and nobody else pays anything.
+  claim @people[actor].dies.year
+    == (old @people)[actor].dies.year - (old self).motive_for(actor, way).price()
+  claim every id, person in old @people { id == actor or @people[id] == person }
+
+  // A reluctance is only paid for once.
+  claim if (old self).motive_for(actor, way).price() > 0 { @motive_for(actor, way).price() == 0 }
 
   // Every witness of an impressionable age learns from it.
   claim every child in (old deed).witnesses {
@@ -201,7 +313,9 @@ pub fn Family.decide(edit self, take deed: Deed) -> EventId {
 
   event = @events.size
   learned = deed.witnesses.filter_map(child => @lesson_for(child, event, deed, :witnessed))
-  @events.push(Event { date: @today, deed })
+  motive = @motive_for(deed.actor, deed.way)
+  @people[deed.actor].dies = @people[deed.actor].dies_after_paying(motive.price())
+  @events.push(Event { date: @today, deed, motive })
   @lessons.append(learned)
   event
 }

@@ -83,3 +83,46 @@ test "a story can reach a child who was born after it happened" {
   family.tell(event, [ida, grandchild])
   expect family.lessons.map(lesson => (lesson.child, Int(lesson.depth))) == [(grandchild, 2)]
 }
+
+// Ida is 9 when she sees Anton's daring hurt, and is now 24.
+fn thrifty_ida() -> Family {
+  var family = household()
+  _ = family.decide(deed_by(anton, :daring, hurt, [ida]))
+  family.wait_until(date(1910, 7, 1))
+  family
+}
+
+test "a lesson makes one way easy and the other costly, and leaves other themes alone" {
+  family = thrifty_ida()
+  expect family.motive_for(ida, :thrift) == :habit(family.lessons[0])
+  expect family.motive_for(ida, :daring) == :defiance(family.lessons[0], 3)
+  expect family.motive_for(ida, :pride) == :free
+  expect family.motive_for(tom, :daring) == :free
+}
+
+test "a habit costs nothing" {
+  var family = thrifty_ida()
+  _ = family.decide(deed_by(ida, :thrift, worked, []))
+  expect family.people[ida].dies == date(1961, 9, 1)
+}
+
+test "a reluctance is overcome once, for years of life" {
+  var family = thrifty_ida()
+  _ = family.decide(deed_by(ida, :daring, worked, []))
+  expect family.people[ida].dies == date(1958, 9, 1)
+  _ = family.decide(deed_by(ida, :daring, worked, []))
+  expect family.people[ida].dies == date(1958, 9, 1)
+  expect family.motive_for(ida, :thrift) == :free
+}
+
+test "lessons that disagree weaken each other, and can cancel out" {
+  var family = household()
+  outcome = Outcome { began_well: true, turns: date(1897, 1, 1) }
+  event = family.decide(deed_by(anton, :daring, outcome, [ida]))
+  family.wait_until(date(1898, 1, 1))
+  family.tell(event, [ida])
+  expect family.leaning(ida, :money) == Leaning { origin: family.lessons[0], strength: 1 }
+  family.wait_until(date(1901, 1, 1))
+  family.tell(event, [ida])
+  expect family.leaning(ida, :money) is none
+}

@@ -28,6 +28,17 @@ pub fn Way.opposite(self) -> Way {
   }
 }
 
+pub fn Theme.ways(self) -> (Way, Way) {
+  claim result.0.theme == self and result.1 == result.0.opposite()
+
+  match self {
+    :money => (:thrift, :daring)
+    :home => (:rootedness, :wandering)
+    :quarrels => (:peacemaking, :pride)
+    :celebrations => (:reserve, :festivity)
+  }
+}
+
 test "each theme has exactly two ways" {
   theme = each(Theme.all)
   expect Way.all.count(way => way.theme == theme) == 2
