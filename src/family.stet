@@ -338,3 +338,34 @@ pub fn Family.tell(edit self, event: EventId, listeners: [PersonId]) {
   @tellings.push(Telling { date: @today, event, listeners })
   @lessons.append(learned)
 }
+
+// Follows a lesson back to the lesson that lay behind its event, and so on through the generations.
+pub fn Family.thread(self, lesson: Lesson) -> List<Lesson> {
+  require @lessons.has(lesson)
+
+  claim terminates
+  claim never panics
+  claim result.size >= 1 and result[0] == lesson
+  claim every link in result { @lessons.has(link) }
+
+  // No generation is skipped.
+  claim every i in 1..result.size { @events[result[i - 1].event].motive.origin() == result[i] }
+
+  // It ends on the day it began, with a choice that no lesson had a hold on.
+  claim @events[result[result.size - 1].event].motive is :free
+
+  var thread: List<Lesson> = [lesson], oldest = lesson
+  while @events[oldest.event].motive.origin() is some(origin) {
+    invariant thread.size >= 1 and thread[thread.size - 1] == oldest
+    invariant every i in 1..thread.size {
+      @events[thread[i - 1].event].motive.origin() == thread[i]
+    }
+
+    decreases oldest.event
+
+    thread.push(origin)
+    oldest = origin
+  }
+
+  thread
+}

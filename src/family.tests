@@ -126,3 +126,13 @@ test "lessons that disagree weaken each other, and can cancel out" {
   family.tell(event, [ida])
   expect family.leaning(ida, :money) is none
 }
+
+test "a thread runs through a habit or a defiance to the choice that began it" {
+  way = each(Way.thrift, Way.daring)
+  var family = thrifty_ida()
+  family.wait_until(date(1920, 1, 1))
+  vera = family.add(born_in(1912, "Vera", :female, ida))
+  _ = family.decide(deed_by(ida, way, worked, [vera]))
+  thread = family.thread(family.lessons[1])
+  expect thread.map(link => (Int(link.child), link.way)) == [(vera, way), (ida, :thrift)]
+}
