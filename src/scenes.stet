@@ -1,0 +1,54 @@
+// What a turning point is made of. The scenes themselves are in lives/, a file for each generation.
+//
+// Their text has blanks, such as <spouse>, which a `Cast` fills. A deed or a result is told to the
+// player and again in the memoir, so it's in the past tense, and a `Voice` fills its <you> and
+// <your>. A first result has to be something that a child could see at the time.
+import ./ways { Way }
+
+pub type Fate =
+  | plain(Text)                      // It's what it seems.
+  | turns(first: Text, later: Text)  // It seems the opposite at first.
+
+pub data Choice {
+  way: Way,
+  label: Text,
+  deed: Text,  // This follows a subject, as in "Anton took the barge".
+  sign: Text,  // A hint that this is the choice that will end well.
+  ends_well: Fate,
+  ends_badly: Fate,
+}
+
+pub data Scene { title: Text, month: Int, setup: Text, choices: [Choice; 2] }
+
+// The scenes of one generation. Those in `household` can come in any order, and only they may name
+// a <spouse>. Only `youth` may name a <parent>, who might not live to see the others.
+pub data Script { opening: Text, youth: Scene, household: [Scene; 4] }
+
+// The names that fill a scene's blanks, as in ("spouse", "Marta").
+pub data Cast { blanks: List<(Text, Text)> }
+
+// The result is one line, however the text was broken in its source.
+pub fn Cast.fill(self, text: Str) -> Text {
+  var filled = text.replace("\n", " ")
+  for (blank, name) in @blanks { filled = filled.replace("<{blank}>", name) }
+  filled
+}
+
+// How the person who chose is spoken of.
+pub data Voice { name: Text, possessive: Text }
+
+pub const second_person = Voice { name: "you", possessive: "your" }
+
+pub fn Voice.fill(self, text: Str) -> Text {
+  capitalized(text.replace("<you>", @name).replace("<your>", @possessive))
+}
+
+pub fn capitalized(text: Str) -> Text {
+  text.first_bytes(1).upper_ascii() + text[min(1, text.size)..]
+}
+
+expect Cast { blanks: [("home", "Alderford")] }.fill("<home>,\n<you>") == "Alderford, <you>"
+expect second_person.fill("<you> kept <your> word.") == "You kept your word."
+
+expect Voice { name: "Ida", possessive: "her" }.fill("<you> kept <your> word.")
+  == "Ida kept her word."
