@@ -6,7 +6,10 @@ import ./ways { Theme, Way }
 
 const age_of_majority = 18
 
-pub type Sex = female | male
+pub table Sex | subject: Str | possessive: Str | parent: Str | sibling: Str {
+  female      | "she"        | "her"           | "mother"    | "sister"
+  male        | "he"         | "his"           | "father"    | "brother"
+}
 
 // A position in `Family.people`.
 pub type PersonId = Size

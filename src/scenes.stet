@@ -9,6 +9,14 @@ pub type Fate =
   | plain(Text)                      // It's what it seems.
   | turns(first: Text, later: Text)  // It seems the opposite at first.
 
+// Returns the first result, and the later one if there is one.
+pub fn Fate.results(self) -> (Str, Str?) {
+  match self {
+    :plain(result) => (result, none)
+    :turns(first, later) => (first, later)
+  }
+}
+
 pub data Choice {
   way: Way,
   label: Text,

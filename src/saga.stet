@@ -1,0 +1,249 @@
+// One game. It moves the family through the years, stops at each question for the player, and
+// reports what happened in between. It holds no wording, and all its luck comes from the seed.
+import random
+import time { Date }
+import ./calendar
+import ./family { Deed, EventId, Family, Lesson, Outcome, Person, PersonId, Sex }
+import ./lives
+import ./names
+import ./scenes { Cast, Scene }
+
+// When things happen in a life, in years from the year of birth.
+const youth_year = 22
+const wedding_year = 24
+const birth_years = [26, 28, 31]
+const household_years = [33, 36, 39, 42]
+const handover_year = 47
+
+// How long someone lives if they pay for nothing.
+const shortest_life = 72
+const longest_life = 80
+
+pub data Marriage { spouse: PersonId, date: Date }
+
+// A person whom the player has played.
+pub data Life { person: PersonId, siblings: List<PersonId>, marriage: Marriage? = none }
+
+// The words for an event. Only <you> and <your> are still blank.
+pub data Tale { title: Text, place: Text, deed: Text, result: Text, sequel: Text? }
+
+pub type Absence = asleep | errand | neighbors | unwell
+
+pub data Dilemma {
+  scene: Scene,
+  cast: Cast,
+  lucky: Size,   // The choice that will end well.
+  hinted: Size,  // The choice whose sign is shown.
+  present: List<PersonId>,
+  absent: List<(PersonId, Absence)>,
+}
+
+pub type Question = dilemma(Dilemma)
+
+pub fn Question.answer_count(self) -> Int {
+  match self {
+    :dilemma(dilemma) => dilemma.scene.choices.size
+  }
+}
+
+pub type News =
+  | life_began(generation: Int)
+  | chose(EventId)
+  | learned(Lesson)
+  | turned(EventId)
+  | married(Marriage)
+  | born(PersonId)
+  | died(PersonId)
+
+type Plan = scene(Scene) | wedding | birth | handover
+
+data Appointment { date: Date, plan: Plan }
+
+pub type Saga {
+  pub readonly family: Family,
+  pub readonly lives: List<Life> = [],
+  pub readonly tales: List<Tale> = [],      // One for each of the family's events.
+  pub readonly question: Question? = none,  // This is none once the saga is over.
+  rng: random.Rng,
+  agenda: List<Appointment> = [],  // What's left of this life, in order.
+  news: List<News> = [],
+}
+
+pub fn Saga.new(seed: Int) -> Saga {
+  var rng = random.new(seed)
+  year = rng.between(1858, 1862)
+  var saga = Saga { family: Family(calendar.date(year + youth_year, 1, 1)), rng }
+  founder = saga.add_outsider(0, :male, year)
+  sibling = saga.add_outsider(0, saga.draw_sex(), year + 3)
+  saga.begin_life(founder, [sibling])
+  saga.advance()
+  saga
+}
+
+// The life that's being played.
+pub fn Saga.life(self) -> read Life { @lives[@lives.size - 1] }
+
+pub fn Saga.home(self) -> Text { names.towns[@departures()] }
+
+fn Saga.departures(self) -> Int { @family.events.count(event => event.deed.way == :wandering) }
+
+// Returns what has happened since the last call, in order.
+pub fn Saga.take_news(edit self) -> List<News> { replace(edit @news, []) }
+
+// Takes one of the current question's answers, counting from 0, and goes on to the next question.
+pub fn Saga.answer(edit self, answer: Int) {
+  require @question is some(question) and 0 <= answer < question.answer_count()
+
+  known = @family.lessons.size
+  match @question.take() else panic("there's a question") {
+    :dilemma(dilemma) => @choose(dilemma, answer)
+  }
+
+  for lesson in @family.lessons[known..] { @news.push(:learned(lesson)) }
+  @advance()
+}
+
+fn Saga.choose(edit self, dilemma: Dilemma, answer: Int) {
+  choice = dilemma.scene.choices[answer]
+  ends_well = answer == dilemma.lucky
+
+  (result, sequel) = (if ends_well { choice.ends_well } else { choice.ends_badly }).results()
+  outcome = if sequel is none {
+    Outcome { began_well: ends_well }
+  } else {
+    Outcome { began_well: not ends_well, turns: @draw_sequel_day() }
+  }
+
+  @tales.push(Tale {
+    title: dilemma.scene.title,
+    place: @home(),
+    deed: dilemma.cast.fill(choice.deed),
+    result: dilemma.cast.fill(result),
+    sequel: sequel.map(text => dilemma.cast.fill(text)),
+  })
+
+  deed = Deed { actor: @life().person, way: choice.way, witnesses: dilemma.present, outcome }
+  @news.push(:chose(@family.decide(deed)))
+}
+
+fn Saga.begin_life(edit self, person: PersonId, siblings: [PersonId]) {
+  script = lives.scripts[@lives.size]
+  @news.push(:life_began(@lives.size))
+  @lives.push(Life { person, siblings })
+
+  @schedule(youth_year, script.youth.month, :scene(script.youth))
+  @schedule(wedding_year, @rng.between(5, 9), :wedding)
+  for year in birth_years { @schedule(year, @rng.between(1, 12), :birth) }
+
+  var household = copy script.household
+  @rng.shuffle(edit household)
+  for i, scene in household { @schedule(household_years[i], scene.month, :scene(scene)) }
+
+  @schedule(handover_year, 6, :handover)
+  @agenda.sort_by(appointment => appointment.date)
+}
+
+fn Saga.schedule(edit self, year_of_life: Int, month: Int, take plan: Plan) {
+  date = @draw_day(@family.people[@life().person].born.year + year_of_life, month)
+  @agenda.push(Appointment { date, plan })
+}
+
+// Lets time pass until there's a question, or nothing more to come.
+fn Saga.advance(edit self) {
+  while @question is none and not @agenda.is_empty() {
+    appointment = @agenda.remove(0)
+    @wait_until(appointment.date)
+    match appointment.plan {
+      :scene(scene) => @question = :dilemma(@stage(scene))
+      :wedding => @marry()
+      :birth => @give_birth()
+      :handover => {}
+    }
+  }
+}
+
+// Reports the deaths and the late results that come on the way.
+fn Saga.wait_until(edit self, day: Date) {
+  var due = List<(Date, News)>()
+  for id, person in @family.people { due.push((person.dies, :died(id))) }
+  for id, event in @family.events {
+    if event.deed.outcome.turns is some(turns) { due.push((turns, :turned(id))) }
+  }
+
+  for (date, news) in due.sorted_by(item => item.0) {
+    if @family.today < date and date <= day { @news.push(news) }
+  }
+
+  @family.wait_until(day)
+}
+
+fn Saga.stage(edit self, scene: Scene) -> Dilemma {
+  var present = List<PersonId>(), absent = List<(PersonId, Absence)>()
+  for child in @family.children(@life().person) {
+    if @rng.below(4) == 0 { absent.push((child, @pick(Absence.all))) } else { present.push(child) }
+  }
+
+  lucky = @rng.below(2)
+  hinted = if @rng.below(5) == 0 { 1 - lucky } else { lucky }
+  Dilemma { scene, cast: @cast(), lucky, hinted, present, absent }
+}
+
+fn Saga.cast(edit self) -> Cast {
+  sibling = @family.people[@pick(copy @life().siblings)]
+  var blanks: List<(Text, Text)> = [
+    ("home", @home()),
+    ("sibling", sibling.name),
+    ("kin", sibling.sex.sibling),
+  ]
+
+  if names.towns.get(@departures() + 1) is some(away) { blanks.push(("away", away)) }
+  if @life().marriage is some(marriage) {
+    blanks.push(("spouse", @family.people[marriage.spouse].name))
+  }
+
+  Cast { blanks }
+}
+
+fn Saga.marry(edit self) {
+  person = @family.people[@life().person]
+  sex: Sex = if person.sex == :female { :male } else { :female }
+  spouse = @add_outsider(@lives.size - 1, sex, person.born.year + @rng.between(-3, 3))
+  marriage = Marriage { spouse, date: @family.today }
+  @lives[@lives.size - 1].marriage = marriage
+  @news.push(:married(marriage))
+}
+
+fn Saga.give_birth(edit self) {
+  child = @draw_person(@lives.size, @draw_sex(), @family.today)
+  @news.push(:born(@family.add(Person { ..child, parent: @life().person })))
+}
+
+// Adds someone whose parents aren't in the story.
+fn Saga.add_outsider(edit self, generation: Int, sex: Sex, year: Int) -> PersonId {
+  born = @draw_day(year, @rng.between(1, 12))
+  @family.add(@draw_person(generation, sex, born))
+}
+
+fn Saga.draw_person(edit self, generation: Int, sex: Sex, born: Date) -> Person {
+  unused = names.given_names(generation, sex)
+    .filter(name => not @family.people.any(person => person.name == name))
+  months = 12 * @rng.between(shortest_life, longest_life) + @rng.between(1, 11)
+  dies = calendar.months_after(@draw_day(born.year, born.month), months)
+  Person { name: @pick(unused), sex, born, dies }
+}
+
+fn Saga.draw_sex(edit self) -> Sex { @pick(Sex.all) }
+
+// Every month has these days, so a date keeps its day when it's moved by months or years.
+fn Saga.draw_day(edit self, year: Int, month: Int) -> Date {
+  calendar.date(year, month, @rng.between(1, 28))
+}
+
+// This is always before the next turning point, which might move the family away from the scene.
+fn Saga.draw_sequel_day(edit self) -> Date {
+  calendar.months_after(@draw_day(@family.today.year, @family.today.month), @rng.between(14, 23))
+}
+
+fn Saga.pick<T: Copy>(edit self, items: [T]) -> T {
+  @rng.choice(items) else panic("there's always something to pick from")
+}

@@ -1,0 +1,45 @@
+// Plays to the end, giving the same answer to every question.
+fn played_out(seed: Int, answer: Int) -> Saga {
+  var saga = Saga(seed)
+  while saga.question is not none { saga.answer(answer) }
+  saga
+}
+
+test "a life has five turning points, a marriage and three children" (seed: Int) {
+  saga = played_out(seed, each(0, 1))
+  for life in saga.lives {
+    expect saga.family.events.count(event => event.deed.actor == life.person) == 5
+    expect life.marriage is not none
+    expect saga.family.children(life.person).size == 3
+  }
+}
+
+test "a seed and the same answers give the same family" (seed: Int) {
+  expect played_out(seed, 1).family.lessons == played_out(seed, 1).family.lessons
+  expect played_out(seed, 1).family.people == played_out(seed, 1).family.people
+}
+
+test "a child who's elsewhere learns nothing from a choice" (seed: Int) {
+  var saga = Saga(seed)
+  while saga.question is some(question) {
+    absent = if question is :dilemma(dilemma) { dilemma.absent.map(away => away.0) } else { [] }
+    _ = saga.take_news()
+    saga.answer(0)
+    expect not saga.take_news().any(news => news is :learned(lesson) and absent.has(lesson.child))
+  }
+}
+
+test "a late result comes before the next choice" (seed: Int) {
+  events = played_out(seed, each(0, 1)).family.events
+  for i, event in events {
+    if event.deed.outcome.turns is some(turns) {
+      expect event.date < turns
+      if events.get(i + 1) is some(next) { expect turns < next.date }
+    }
+  }
+}
+
+test "there's a town for every departure" {
+  all_scenes = lives.scripts.flat_map(script => [script.youth] + script.household.map(s => s))
+  expect all_scenes.count(scene => scene.choices[0].way.theme == :home) < names.towns.size
+}
