@@ -6,9 +6,9 @@ import ./ways { Theme, Way }
 
 const age_of_majority = 18
 
-pub table Sex | subject: Str | possessive: Str | parent: Str | sibling: Str {
-  female      | "she"        | "her"           | "mother"    | "sister"
-  male        | "he"         | "his"           | "father"    | "brother"
+pub table Sex | subject: Str | possessive: Str | parent: Str | sibling: Str | child: Str {
+  female      | "she"        | "her"           | "mother"    | "sister"     | "daughter"
+  male        | "he"         | "his"           | "father"    | "brother"    | "son"
 }
 
 // A position in `Family.people`.

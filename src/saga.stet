@@ -10,7 +10,7 @@ import ./scenes { Cast, Scene }
 
 // When things happen in a life, in years from the year of birth.
 const youth_year = 22
-const wedding_year = 24
+const wedding_year = 25
 const birth_years = [26, 28, 31]
 const household_years = [33, 36, 39, 42]
 const handover_year = 47
@@ -27,7 +27,7 @@ pub data Life { person: PersonId, siblings: List<PersonId>, marriage: Marriage? 
 // The words for an event. Only <you> and <your> are still blank.
 pub data Tale { title: Text, place: Text, deed: Text, result: Text, sequel: Text? }
 
-pub type Absence = asleep | errand | neighbors | unwell
+pub type Absence = asleep | with_cousin | neighbors | unwell
 
 pub data Dilemma {
   scene: Scene,
@@ -49,7 +49,7 @@ pub fn Question.answer_count(self) -> Int {
 pub type News =
   | life_began(generation: Int)
   | chose(EventId)
-  | learned(Lesson)
+  | learned(List<Lesson>)  // These are from one occasion, so they all go the same way.
   | turned(EventId)
   | married(Marriage)
   | born(PersonId)
@@ -99,7 +99,7 @@ pub fn Saga.answer(edit self, answer: Int) {
     :dilemma(dilemma) => @choose(dilemma, answer)
   }
 
-  for lesson in @family.lessons[known..] { @news.push(:learned(lesson)) }
+  if @family.lessons.size > known { @news.push(:learned(copy @family.lessons[known..])) }
   @advance()
 }
 
@@ -132,7 +132,7 @@ fn Saga.begin_life(edit self, person: PersonId, siblings: [PersonId]) {
   @lives.push(Life { person, siblings })
 
   @schedule(youth_year, script.youth.month, :scene(script.youth))
-  @schedule(wedding_year, @rng.between(5, 9), :wedding)
+  @schedule(wedding_year, @rng.between(1, 3), :wedding)
   for year in birth_years { @schedule(year, @rng.between(1, 12), :birth) }
 
   var household = copy script.household

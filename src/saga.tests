@@ -23,9 +23,9 @@ test "a child who's elsewhere learns nothing from a choice" (seed: Int) {
   var saga = Saga(seed)
   while saga.question is some(question) {
     absent = if question is :dilemma(dilemma) { dilemma.absent.map(away => away.0) } else { [] }
-    _ = saga.take_news()
+    known = saga.family.lessons.size
     saga.answer(0)
-    expect not saga.take_news().any(news => news is :learned(lesson) and absent.has(lesson.child))
+    expect not saga.family.lessons[known..].any(lesson => absent.has(lesson.child))
   }
 }
 

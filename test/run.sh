@@ -1,6 +1,15 @@
 #!/bin/sh
-# Runs the built program, $PROGRAM, in an empty folder.
+# Plays the built program, $PROGRAM, in an empty folder.
 set -eu
 
-"$PROGRAM" > out
-grep -q "IN GRANDFATHER'S SHOES" out
+# A whole game, with a seed of its own choosing, which can then be played again.
+yes 1 | "$PROGRAM" > first
+grep -q "^THE END" first
+seed=$(sed -n '1s/.*(family \([0-9]*\))$/\1/p' first)
+yes 1 | "$PROGRAM" --seed "$seed" > second
+diff first second
+
+# A huge line that isn't even UTF-8 is just a wrong answer.
+{ head -c 20000000 /dev/zero | tr '\0' '\377'; printf '\n1\n'; } | "$PROGRAM" --seed 1 > out
+grep -q "isn't one of the choices" out
+grep -q "You marry" out

@@ -1,0 +1,38 @@
+// These tests run the real main on a simulated machine.
+import server/scenarios { becomes_true, run_command, start_command }
+
+fn with_game(scene: fn()) { scenarios.run(main, autostart: false, scene) }
+
+test "each question is printed in whole lines before its answer is read" with scenarios {
+  with_game(() => {
+    game = start_command("--seed 1")
+    expect becomes_true(1s, () => game.stdout().ends_with(" or quit.\n"))
+    expect game.stdout().contains("The Barge") and not game.stdout().contains("You marry")
+    game.type_text("2\n")
+    expect becomes_true(1s, () => game.stdout().contains("You marry"))
+    game.type_text("quit\n")
+    expect game.wait_for_exit(1s) == 0
+  })
+}
+
+test "a line that isn't an answer changes nothing" with scenarios {
+  line = each("", "0", "3", "-1", "1 2", "99999999999999999999999", "barge", "é")
+  with_game(() => {
+    plain = run_command("--seed 1", input: "1\n").stdout
+    stumbling = run_command("--seed 1", input: "{line}\n 1 \r\n").stdout
+    (_, refusal) = stumbling.cut_text("That isn't one of the choices.")
+    expect refusal?.cut_text(" or quit.\n").1 == plain.cut_text(" or quit.\n").1
+  })
+}
+
+test "the end of the input is the same as quit" with scenarios {
+  with_game(() => {
+    ended = run_command("--seed 5", input: "1\n")
+    expect ended.exit_code == 0 and ended.stdout.contains("THE END")
+    expect ended == run_command("--seed 5", input: "1\nQUIT\n1\n")
+  })
+}
+
+test "a seed has to be a number" with scenarios {
+  with_game(() => { expect run_command("--seed shoe").exit_code == 2 })
+}

@@ -1,0 +1,149 @@
+// Tells the player what has happened, and puts the next question.
+import time { Date }
+import ./calendar { in_words }
+import ./family { EventId, Lesson, Motive, PersonId }
+import ./lives
+import ./names
+import ./page { Page, listed }
+import ./saga { Absence, Dilemma, News, Question, Saga }
+import ./sayings
+import ./scenes { second_person }
+
+pub fn report(edit page: Page, saga: Saga, all_news: [News]) {
+  for i, news in all_news {
+    if is_in_year_list(news) and (i == 0 or not is_in_year_list(all_news[i - 1])) { page.gap() }
+    match news {
+      :life_began(generation) => introduce(edit page, saga, generation)
+      :chose(event) => report_choice(edit page, saga, event)
+      :learned(lessons) => report_lessons(edit page, saga, lessons)
+      :turned(event) => report_sequel(edit page, saga, event)
+      :married(marriage) =>
+        note_year(edit page, marriage.date, "You marry {name(saga, marriage.spouse)}.")
+      :born(id) => {
+        child = saga.family.people[id]
+        note_year(edit page, child.born, "Your {child.sex.child} {child.name} is born.")
+      }
+      :died(id) => {
+        person = saga.family.people[id]
+        note_year(edit page, person.dies, "{person.name} dies, aged {person.age(person.dies)}.")
+      }
+    }
+  }
+}
+
+fn is_in_year_list(news: News) -> Bool { news is :turned(_) | :married(_) | :born(_) | :died(_) }
+
+fn note_year(edit page: Page, date: Date, text: Str) { page.item("  {date.year}  ", text) }
+
+fn introduce(edit page: Page, saga: Saga, generation: Int) {
+  person = saga.family.people[saga.lives[generation].person]
+  page.heading("{person.name} {names.surname}, born {in_words(person.born)}".upper_ascii(), "=")
+  page.paragraph(lives.scripts[generation].opening.replace("\n", " "))
+}
+
+fn report_choice(edit page: Page, saga: Saga, id: EventId) {
+  event = saga.family.events[id]
+  page.paragraph(second_person.fill(saga.tales[id].result))
+  if event.motive is :defiance(_, years) {
+    page.paragraph(
+      "You have overcome it, and it won't hold you again. {sayings.strain(event.deed.way)} "
+        + "It has taken {years.with_noun("year", "years")} off your life."
+    )
+  }
+}
+
+fn report_sequel(edit page: Page, saga: Saga, id: EventId) {
+  turns = saga.family.events[id].deed.outcome.turns else panic("only a turning event is reported")
+  sequel = saga.tales[id].sequel else panic("a turning event has a sequel")
+  note_year(edit page, turns, "That was not the end of it. {second_person.fill(sequel)}")
+}
+
+fn report_lessons(edit page: Page, saga: Saga, lessons: [Lesson]) {
+  children = lessons.map(lesson => {
+    child = saga.family.people[lesson.child]
+    "{child.name} ({child.age(lesson.date)})"
+  })
+
+  lesson = lessons[0]
+  verb = if lesson.source == :witnessed { "saw" } else { "heard" }
+  verdict = if sayings.is_copy(saga.family, lesson) {
+    "worked, and will copy it"
+  } else {
+    "hurt, and will rebel"
+  }
+
+  page.gap()
+  page.item("  * ", "{listed(children)} {verb} that it {verdict}:")
+  page.item("    ", sayings.motto(saga.family, lesson))
+}
+
+pub fn ask(edit page: Page, saga: Saga, question: Question) {
+  match question {
+    :dilemma(dilemma) => ask_dilemma(edit page, saga, dilemma)
+  }
+}
+
+fn ask_dilemma(edit page: Page, saga: Saga, dilemma: Dilemma) {
+  Dilemma { scene, cast, .. } = dilemma
+  player = saga.life().person
+  today = saga.family.today
+  page.heading(scene.title, "-")
+  page.item(
+    "",
+    "{saga.home()}, {in_words(today)}. You are {saga.family.people[player].age(today)}.",
+  )
+  page.paragraph(cast.fill("{scene.setup} {scene.choices[dilemma.hinted].sign}"))
+  if not saga.family.children(player).is_empty() { page.paragraph(audience(saga, dilemma)) }
+
+  page.gap()
+  for i, choice in scene.choices {
+    page.item("  {i + 1}. ", cast.fill(choice.label))
+    if describe_motive(saga, saga.family.motive_for(player, choice.way)) is some(note) {
+      page.item("     ", note)
+    }
+  }
+}
+
+fn audience(saga: Saga, dilemma: Dilemma) -> Text {
+  watching = dilemma.present.map(child => with_age(saga, child))
+  var text: Text = if watching.is_empty() {
+    "No child is watching."
+  } else {
+    "Watching: {listed(watching)}."
+  }
+
+  for (child, absence) in dilemma.absent {
+    text += " {with_age(saga, child)} is {whereabouts(absence)}."
+  }
+
+  text
+}
+
+table whereabouts(absence: Absence) -> Str {
+  :asleep      => "asleep"
+  :with_cousin => "out with a cousin"
+  :neighbors   => "at the neighbors'"
+  :unwell      => "in bed with a cold"
+}
+
+fn describe_motive(saga: Saga, motive: Motive) -> Text? {
+  person = saga.family.people[saga.life().person]
+  match motive {
+    :free => none
+    :habit(origin) => "[Easy] {sayings.motto(saga.family, origin)}"
+    :defiance(origin, years) => {
+      last_age = person.age(person.dies)
+      "[Costs {years.with_noun("year", "years")}: you'd live to {last_age - years}, not {last_age}] "
+        + "It goes against what you took from {saga.tales[origin.event].title} when you were {person.age(origin.date)}."
+    }
+  }
+}
+
+fn name(saga: Saga, person: PersonId) -> Str { saga.family.people[person].name }
+
+fn with_age(saga: Saga, child: PersonId) -> Text {
+  person = saga.family.people[child]
+  today = saga.family.today
+  note = if person.is_impressionable(today) { "" } else { ", too young to understand" }
+  "{person.name} ({person.age(today)}{note})"
+}

@@ -1,0 +1,81 @@
+// The conversation with the player: a line comes in, and lines go out.
+import ./narration
+import ./page { Page }
+import ./saga { Saga }
+
+pub type Session { seed: Int, saga: Saga, has_quit: Bool = false }
+
+pub fn Session.new(seed: Int) -> Session { Session { seed, saga: Saga(seed) } }
+
+pub fn Session.is_over(self) -> Bool { @has_quit or @saga.question is none }
+
+pub fn Session.open(edit self) -> Page {
+  var page = Page()
+  page.item("", "IN GRANDFATHER'S SHOES (family {@seed})")
+  explain(edit page)
+  @continue_story(edit page)
+  page
+}
+
+pub fn Session.reply(edit self, line: Str) -> Page {
+  require not @is_over()
+
+  var page = Page()
+  word = line.trim().lower_ascii()
+  if word.to_int() is some(number) and 1 <= number <= @answer_count() {
+    @saga.answer(number - 1)
+    @continue_story(edit page)
+    return page
+  }
+
+  match word {
+    "quit" => return @quit()
+    "help" => {
+      explain(edit page)
+      @repeat_question(edit page)
+    }
+    else => page.paragraph("That isn't one of the choices.")
+  }
+
+  @prompt(edit page)
+  page
+}
+
+pub fn Session.quit(edit self) -> Page {
+  @has_quit = true
+  var page = Page()
+  @close(edit page)
+  page
+}
+
+fn Session.continue_story(edit self, edit page: Page) {
+  news = @saga.take_news()
+  narration.report(edit page, @saga, news)
+  if @is_over() { return @close(edit page) }
+  @repeat_question(edit page)
+  @prompt(edit page)
+}
+
+fn Session.repeat_question(self, edit page: Page) {
+  if @saga.question is some(question) { narration.ask(edit page, @saga, question) }
+}
+
+fn Session.answer_count(self) -> Int {
+  (@saga.question else panic("the saga isn't over")).answer_count()
+}
+
+fn Session.prompt(self, edit page: Page) {
+  page.paragraph("Choose 1-{@answer_count()}, or type help or quit.")
+}
+
+fn Session.close(self, edit page: Page) {
+  page.paragraph("THE END. To meet this family again, start with --seed {@seed}.")
+}
+
+fn explain(edit page: Page) {
+  page.paragraph(
+    "You make a few choices in one life. Children from 5 to 17 learn from the ones that they see, "
+      + "most deeply from 7 to 12. They copy what seems to work and rebel against what hurts, and "
+      + "they don't wait to see how it ends."
+  )
+}
