@@ -247,6 +247,10 @@ pub fn Family.leaning(self, person: PersonId, theme: Theme) -> Leaning? {
   Leaning { origin: try in_favor.max_by(lesson => lesson.depth), strength: balance.abs() }
 }
 
+pub fn Family.leanings(self, person: PersonId) -> List<Leaning> {
+  Theme.all.filter_map(theme => @leaning(person, theme))
+}
+
 // Returns the event in which a person overcame their reluctance about a theme, if they have.
 pub fn Family.overcoming(self, person: PersonId, theme: Theme) -> EventId? {
   @events.find_where(

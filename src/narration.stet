@@ -80,18 +80,43 @@ fn report_lessons(edit page: Page, saga: Saga, lessons: [Lesson]) {
 pub fn ask(edit page: Page, saga: Saga, question: Question) {
   match question {
     :dilemma(dilemma) => ask_dilemma(edit page, saga, dilemma)
+    :heir(children) => ask_heir(edit page, saga, children)
   }
+}
+
+fn ask_heir(edit page: Page, saga: Saga, children: [PersonId]) {
+  open_scene(edit page, saga, "The Brown Shoes")
+  page.paragraph(
+    "Your turning points are behind you. You take down the brown shoes, give them a polish, and "
+      + "look along the table at what you have made. Whose life will you live next?"
+  )
+
+  for i, child in children {
+    person = saga.family.people[child]
+    leanings = saga.family.leanings(child)
+    page.gap()
+    page.item("  {i + 1}. ", "{person.name}, {person.age(saga.family.today)}")
+    if leanings.is_empty() { page.item("     ", "Nothing has stuck.") }
+    for leaning in leanings {
+      page.item(
+        "     ",
+        "{sayings.trait_name(leaning)}: {sayings.motto(saga.family, leaning.origin)}",
+      )
+    }
+  }
+}
+
+fn open_scene(edit page: Page, saga: Saga, title: Str) {
+  today = saga.family.today
+  age = saga.family.people[saga.life().person].age(today)
+  page.heading(title, "-")
+  page.item("", "{saga.home()}, {in_words(today)}. You are {age}.")
 }
 
 fn ask_dilemma(edit page: Page, saga: Saga, dilemma: Dilemma) {
   Dilemma { scene, cast, .. } = dilemma
   player = saga.life().person
-  today = saga.family.today
-  page.heading(scene.title, "-")
-  page.item(
-    "",
-    "{saga.home()}, {in_words(today)}. You are {saga.family.people[player].age(today)}.",
-  )
+  open_scene(edit page, saga, scene.title)
   page.paragraph(cast.fill("{scene.setup} {scene.choices[dilemma.hinted].sign}"))
   if not saga.family.children(player).is_empty() { page.paragraph(audience(saga, dilemma)) }
 

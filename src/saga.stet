@@ -38,11 +38,12 @@ pub data Dilemma {
   absent: List<(PersonId, Absence)>,
 }
 
-pub type Question = dilemma(Dilemma)
+pub type Question = dilemma(Dilemma) | heir(children: List<PersonId>)
 
 pub fn Question.answer_count(self) -> Int {
   match self {
     :dilemma(dilemma) => dilemma.scene.choices.size
+    :heir(children) => children.size
   }
 }
 
@@ -97,6 +98,7 @@ pub fn Saga.answer(edit self, answer: Int) {
   known = @family.lessons.size
   match @question.take() else panic("there's a question") {
     :dilemma(dilemma) => @choose(dilemma, answer)
+    :heir(children) => @hand_over(children[answer], children)
   }
 
   if @family.lessons.size > known { @news.push(:learned(copy @family.lessons[known..])) }
@@ -124,6 +126,10 @@ fn Saga.choose(edit self, dilemma: Dilemma, answer: Int) {
 
   deed = Deed { actor: @life().person, way: choice.way, witnesses: dilemma.present, outcome }
   @news.push(:chose(@family.decide(deed)))
+}
+
+fn Saga.hand_over(edit self, heir: PersonId, children: [PersonId]) {
+  if @lives.size < lives.scripts.size { @begin_life(heir, children.filter(child => child != heir)) }
 }
 
 fn Saga.begin_life(edit self, person: PersonId, siblings: [PersonId]) {
@@ -157,7 +163,7 @@ fn Saga.advance(edit self) {
       :scene(scene) => @question = :dilemma(@stage(scene))
       :wedding => @marry()
       :birth => @give_birth()
-      :handover => {}
+      :handover => @question = :heir(@family.children(@life().person))
     }
   }
 }
@@ -199,6 +205,14 @@ fn Saga.cast(edit self) -> Cast {
   if names.towns.get(@departures() + 1) is some(away) { blanks.push(("away", away)) }
   if @life().marriage is some(marriage) {
     blanks.push(("spouse", @family.people[marriage.spouse].name))
+  }
+
+  if @family.people[@life().person].parent is some(id) {
+    parent = @family.people[id]
+    if parent.is_alive(@family.today) {
+      blanks.push(("parent", parent.name))
+      blanks.push(("elder", parent.sex.parent))
+    }
   }
 
   Cast { blanks }

@@ -43,3 +43,13 @@ test "there's a town for every departure" {
   all_scenes = lives.scripts.flat_map(script => [script.youth] + script.household.map(s => s))
   expect all_scenes.count(scene => scene.choices[0].way.theme == :home) < names.towns.size
 }
+
+test "the player becomes the child that they picked" (seed: Int) {
+  answer = each(0..3)
+  var saga = Saga(seed)
+  while saga.question is not some(:heir(_)) { saga.answer(0) }
+  var children = saga.family.children(saga.life().person)
+  saga.answer(answer)
+  heir = children.remove(answer)
+  expect saga.life() == Life { person: heir, siblings: children }
+}

@@ -1,5 +1,5 @@
 // How the family speaks of its traits.
-import ./family { Family, Lesson }
+import ./family { Family, Leaning, Lesson }
 import ./ways { Way }
 
 // Returns the lesson in the child's own words, with quotes around it.
@@ -11,6 +11,9 @@ pub fn motto(family: Family, lesson: Lesson) -> Text {
 pub fn is_copy(family: Family, lesson: Lesson) -> Bool {
   lesson.way == family.events[lesson.event].deed.way
 }
+
+// Such as "thrift (3)", where the number is the price of going against it.
+pub fn trait_name(leaning: Leaning) -> Text { "{leaning.origin.way.name} ({leaning.strength})" }
 
 table saying(way: Way, is_copied: Bool) -> Str {
   :thrift      | true  => "What you keep keeps you."
