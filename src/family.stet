@@ -220,6 +220,15 @@ pub fn Family.children(self, parent: PersonId) -> List<PersonId> {
   children
 }
 
+pub fn Family.choices_of(self, person: PersonId) -> List<EventId> {
+  var choices = List<EventId>()
+  for id, event in @events {
+    if event.deed.actor == person { choices.push(id) }
+  }
+
+  choices
+}
+
 // Returns the total depth of a person's lessons in favor of a way.
 fn Family.pull(self, person: PersonId, way: Way) -> Int {
   @lessons

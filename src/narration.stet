@@ -5,7 +5,7 @@ import ./family { EventId, Lesson, Motive, PersonId }
 import ./lives
 import ./names
 import ./page { Page, listed }
-import ./saga { Absence, Dilemma, News, Question, Saga }
+import ./saga { Absence, Dilemma, Evening, News, Question, Saga }
 import ./sayings
 import ./scenes { second_person }
 
@@ -17,6 +17,12 @@ pub fn report(edit page: Page, saga: Saga, all_news: [News]) {
       :chose(event) => report_choice(edit page, saga, event)
       :learned(lessons) => report_lessons(edit page, saga, lessons)
       :turned(event) => report_sequel(edit page, saga, event)
+      :told(event, date) => page.paragraph(
+        "You tell what came of it. {second_person.fill(saga.result_on(event, date))}"
+      )
+      :kept_silent =>
+        page.paragraph("You say that nothing ever happened to you, and that it's late.")
+      :missed_visit(elder, date) => report_missed_visit(edit page, saga, elder, date)
       :married(marriage) =>
         note_year(edit page, marriage.date, "You marry {name(saga, marriage.spouse)}.")
       :born(id) => {
@@ -31,7 +37,9 @@ pub fn report(edit page: Page, saga: Saga, all_news: [News]) {
   }
 }
 
-fn is_in_year_list(news: News) -> Bool { news is :turned(_) | :married(_) | :born(_) | :died(_) }
+fn is_in_year_list(news: News) -> Bool {
+  news is :turned(_) | :missed_visit(_, _) | :married(_) | :born(_) | :died(_)
+}
 
 fn note_year(edit page: Page, date: Date, text: Str) { page.item("  {date.year}  ", text) }
 
@@ -54,8 +62,18 @@ fn report_choice(edit page: Page, saga: Saga, id: EventId) {
 
 fn report_sequel(edit page: Page, saga: Saga, id: EventId) {
   turns = saga.family.events[id].deed.outcome.turns else panic("only a turning event is reported")
-  sequel = saga.tales[id].sequel else panic("a turning event has a sequel")
+  sequel = saga.result_on(id, turns)
   note_year(edit page, turns, "That was not the end of it. {second_person.fill(sequel)}")
+}
+
+fn report_missed_visit(edit page: Page, saga: Saga, id: PersonId, date: Date) {
+  elder = saga.family.people[id]
+  note_year(
+    edit page,
+    date,
+    "The children are old enough for their grand{elder.sex.parent}'s stories, but the chair by the "
+      + "stove is empty. {elder.name} spent those years going against the grain.",
+  )
 }
 
 fn report_lessons(edit page: Page, saga: Saga, lessons: [Lesson]) {
@@ -80,8 +98,43 @@ fn report_lessons(edit page: Page, saga: Saga, lessons: [Lesson]) {
 pub fn ask(edit page: Page, saga: Saga, question: Question) {
   match question {
     :dilemma(dilemma) => ask_dilemma(edit page, saga, dilemma)
+    :story(evening) => ask_story(edit page, saga, evening)
     :heir(children) => ask_heir(edit page, saga, children)
   }
+}
+
+fn ask_story(edit page: Page, saga: Saga, evening: Evening) {
+  teller = saga.family.people[evening.teller]
+  listeners = listed(evening.listeners.map(child => with_age(saga, child)))
+  if evening.teller == saga.life().person {
+    open_scene(edit page, saga, "After Closing")
+    page.paragraph(
+      "{listeners} has stayed to sweep up, and asks, without looking at you, whether you ever did "
+        + "anything that you still think about."
+    )
+  } else {
+    open_scene(edit page, saga, "The Chair by the Stove")
+    page.paragraph(
+      "Your {teller.sex.parent} has come for midwinter, and {listeners} want a story. For this one "
+        + "evening you are {teller.name} again, and {teller.age(saga.family.today)} years old."
+    )
+  }
+
+  page.gap()
+  for i, id in evening.events {
+    event = saga.family.events[id]
+    tale = saga.tales[id]
+    page.item("  {i + 1}. ", "{event.date.year}: {second_person.fill("<you> {tale.deed}")}.")
+    verdict = if event.deed.outcome.looks_good(saga.family.today) {
+      "It went well"
+    } else {
+      "It went badly"
+    }
+
+    page.item("     ", "[{verdict}, and would teach {event.deed.teaches(saga.family.today).name}]")
+  }
+
+  page.item("  {evening.events.size + 1}. ", "Keep it all to yourself.")
 }
 
 fn ask_heir(edit page: Page, saga: Saga, children: [PersonId]) {

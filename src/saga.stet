@@ -13,6 +13,8 @@ const youth_year = 22
 const wedding_year = 25
 const birth_years = [26, 28, 31]
 const household_years = [33, 36, 39, 42]
+const visit_year = 40  // The last life's player comes to see the grandchildren, if still alive.
+const story_year = 43
 const handover_year = 47
 
 // How long someone lives if they pay for nothing.
@@ -38,11 +40,15 @@ pub data Dilemma {
   absent: List<(PersonId, Absence)>,
 }
 
-pub type Question = dilemma(Dilemma) | heir(children: List<PersonId>)
+// A chance to tell one of `events`, which are the teller's own.
+pub data Evening { teller: PersonId, events: List<EventId>, listeners: List<PersonId> }
+
+pub type Question = dilemma(Dilemma) | story(Evening) | heir(children: List<PersonId>)
 
 pub fn Question.answer_count(self) -> Int {
   match self {
     :dilemma(dilemma) => dilemma.scene.choices.size
+    :story(evening) => evening.events.size + 1  // The last answer is to tell nothing.
     :heir(children) => children.size
   }
 }
@@ -52,11 +58,14 @@ pub type News =
   | chose(EventId)
   | learned(List<Lesson>)  // These are from one occasion, so they all go the same way.
   | turned(EventId)
+  | told(EventId, date: Date)
+  | kept_silent
+  | missed_visit(elder: PersonId, date: Date)
   | married(Marriage)
   | born(PersonId)
   | died(PersonId)
 
-type Plan = scene(Scene) | wedding | birth | handover
+type Plan = scene(Scene) | wedding | birth | visit(elder: PersonId) | story | handover
 
 data Appointment { date: Date, plan: Plan }
 
@@ -88,6 +97,13 @@ pub fn Saga.home(self) -> Text { names.towns[@departures()] }
 
 fn Saga.departures(self) -> Int { @family.events.count(event => event.deed.way == :wandering) }
 
+// Returns the latest result of an event that could be seen on this day.
+pub fn Saga.result_on(self, event: EventId, day: Date) -> Str {
+  tale = @tales[event]
+  if not @family.events[event].deed.outcome.has_turned(day) { return tale.result }
+  tale.sequel else panic("an event that turns has a sequel")
+}
+
 // Returns what has happened since the last call, in order.
 pub fn Saga.take_news(edit self) -> List<News> { replace(edit @news, []) }
 
@@ -98,6 +114,7 @@ pub fn Saga.answer(edit self, answer: Int) {
   known = @family.lessons.size
   match @question.take() else panic("there's a question") {
     :dilemma(dilemma) => @choose(dilemma, answer)
+    :story(evening) => @tell(evening, answer)
     :heir(children) => @hand_over(children[answer], children)
   }
 
@@ -128,6 +145,12 @@ fn Saga.choose(edit self, dilemma: Dilemma, answer: Int) {
   @news.push(:chose(@family.decide(deed)))
 }
 
+fn Saga.tell(edit self, evening: Evening, answer: Int) {
+  event = evening.events.get(answer) else return @news.push(:kept_silent)
+  @family.tell(event, evening.listeners)
+  @news.push(:told(event, @family.today))
+}
+
 fn Saga.hand_over(edit self, heir: PersonId, children: [PersonId]) {
   if @lives.size < lives.scripts.size { @begin_life(heir, children.filter(child => child != heir)) }
 }
@@ -145,6 +168,8 @@ fn Saga.begin_life(edit self, person: PersonId, siblings: [PersonId]) {
   @rng.shuffle(edit household)
   for i, scene in household { @schedule(household_years[i], scene.month, :scene(scene)) }
 
+  if @family.people[person].parent is some(elder) { @schedule(visit_year, 12, :visit(elder)) }
+  @schedule(story_year, 2, :story)
   @schedule(handover_year, 6, :handover)
   @agenda.sort_by(appointment => appointment.date)
 }
@@ -163,6 +188,8 @@ fn Saga.advance(edit self) {
       :scene(scene) => @question = :dilemma(@stage(scene))
       :wedding => @marry()
       :birth => @give_birth()
+      :visit(elder) => @receive(elder)
+      :story => @offer_story(@life().person, [@pick(@family.children(@life().person))])
       :handover => @question = :heir(@family.children(@life().person))
     }
   }
@@ -181,6 +208,18 @@ fn Saga.wait_until(edit self, day: Date) {
   }
 
   @family.wait_until(day)
+}
+
+fn Saga.receive(edit self, elder: PersonId) {
+  if @family.people[elder].is_alive(@family.today) {
+    @offer_story(elder, @family.children(@life().person))
+  } else {
+    @news.push(:missed_visit(elder, @family.today))
+  }
+}
+
+fn Saga.offer_story(edit self, teller: PersonId, listeners: [PersonId]) {
+  @question = :story(Evening { teller, events: @family.choices_of(teller), listeners })
 }
 
 fn Saga.stage(edit self, scene: Scene) -> Dilemma {

@@ -53,3 +53,46 @@ test "the player becomes the child that they picked" (seed: Int) {
   heir = children.remove(answer)
   expect saga.life() == Life { person: heir, siblings: children }
 }
+
+test "the last answer of an evening tells nothing, and the others teach every listener" (
+  seed: Int,
+) {
+  answer = each(0..6)
+  var saga = Saga(seed)
+  while saga.question is some(question) {
+    known = saga.family.lessons.size
+    :story(evening) = question else {
+      saga.answer(0)
+      continue
+    }
+
+    expected: List<PersonId> = if answer == 5 { [] } else { copy evening.listeners }
+    saga.answer(answer)
+    expect saga.family.lessons[known..].map(lesson => lesson.child) == expected
+  }
+}
+
+// Chooses the dearer way in every dilemma.
+fn Saga.defy(edit self) {
+  some(:dilemma(dilemma)) = @question else return @answer(0)
+  prices =
+    dilemma.scene.choices.map(choice => @family.motive_for(@life().person, choice.way).price())
+  @answer(if prices[1] > prices[0] { 1 } else { 0 })
+}
+
+test "a grandparent misses the grandchildren only by having paid with those years" {
+  var missed = 0
+  for seed in 0..30 {
+    var saga = Saga(seed)
+    while saga.question is not none { saga.defy() }
+    for news in saga.take_news() {
+      :missed_visit(elder, date) = news else continue
+      missed += 1
+      paid = saga.family.choices_of(elder).sum(id => saga.family.events[id].motive.price())
+      dies = saga.family.people[elder].dies
+      expect dies <= date and date < calendar.months_after(dies, 12 * paid)
+    }
+  }
+
+  expect missed > 0
+}
