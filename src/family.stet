@@ -6,9 +6,10 @@ import ./ways { Theme, Way }
 
 const age_of_majority = 18
 
-pub table Sex | subject: Str | possessive: Str | parent: Str | sibling: Str | child: Str {
-  female      | "she"        | "her"           | "mother"    | "sister"     | "daughter"
-  male        | "he"         | "his"           | "father"    | "brother"    | "son"
+pub table Sex | subject: Str | object: Str | possessive: Str | parent: Str | child: Str
+    | sibling: Str | spouse: Str | parents_sibling: Str {
+  female | "she" | "her" | "her" | "mother" | "daughter" | "sister"  | "wife"    | "aunt"
+  male   | "he"  | "him" | "his" | "father" | "son"      | "brother" | "husband" | "uncle"
 }
 
 // A position in `Family.people`.

@@ -2,6 +2,7 @@
 import time { Date }
 import ./calendar { in_words }
 import ./family { EventId, Lesson, Motive, PersonId }
+import ./kinship { relative }
 import ./lives
 import ./names
 import ./page { Page, listed }
@@ -31,7 +32,11 @@ pub fn report(edit page: Page, saga: Saga, all_news: [News]) {
       }
       :died(id) => {
         person = saga.family.people[id]
-        note_year(edit page, person.dies, "{person.name} dies, aged {person.age(person.dies)}.")
+        note_year(
+          edit page,
+          person.dies,
+          "Your {relative(saga, saga.lives.size - 1, id)} dies, aged {person.age(person.dies)}.",
+        )
       }
     }
   }

@@ -26,6 +26,12 @@ pub data Marriage { spouse: PersonId, date: Date }
 // A person whom the player has played.
 pub data Life { person: PersonId, siblings: List<PersonId>, marriage: Marriage? = none }
 
+pub fn Life.members(self) -> List<PersonId> {
+  var members = [@person] + @siblings
+  if @marriage is some(marriage) { members.push(marriage.spouse) }
+  members
+}
+
 // The words for an event. Only <you> and <your> are still blank.
 pub data Tale { title: Text, place: Text, deed: Text, result: Text, sequel: Text? }
 
@@ -142,11 +148,15 @@ fn Saga.choose(edit self, dilemma: Dilemma, answer: Int) {
   })
 
   deed = Deed { actor: @life().person, way: choice.way, witnesses: dilemma.present, outcome }
+
+  // allow(slow-guard): it checks three children at most.
   @news.push(:chose(@family.decide(deed)))
 }
 
 fn Saga.tell(edit self, evening: Evening, answer: Int) {
   event = evening.events.get(answer) else return @news.push(:kept_silent)
+
+  // allow(slow-guard): it checks three children at most.
   @family.tell(event, evening.listeners)
   @news.push(:told(event, @family.today))
 }

@@ -1,4 +1,5 @@
 // The conversation with the player: a line comes in, and lines go out.
+import ./kinship
 import ./narration
 import ./page { Page }
 import ./saga { Saga }
@@ -30,6 +31,7 @@ pub fn Session.reply(edit self, line: Str) -> Page {
 
   match word {
     "quit" => return @quit()
+    "family" => kinship.write_tree(edit page, @saga)
     "help" => {
       explain(edit page)
       @repeat_question(edit page)
@@ -65,7 +67,7 @@ fn Session.answer_count(self) -> Int {
 }
 
 fn Session.prompt(self, edit page: Page) {
-  page.paragraph("Choose 1-{@answer_count()}, or type help or quit.")
+  page.paragraph("Choose 1-{@answer_count()}, or type family, help or quit.")
 }
 
 fn Session.close(self, edit page: Page) {

@@ -1,0 +1,75 @@
+// Who is who in the family, and when they lived.
+import ./calendar { in_words }
+import ./family { Person, PersonId }
+import ./page { Page }
+import ./saga { Saga }
+
+// Returns what someone is to the heir of a generation, as in "great-aunt Olive". They can't be that
+// heir, or of a later generation.
+pub fn relative(saga: Saga, generation: Int, id: PersonId) -> Text {
+  person = saga.family.people[id]
+  found = saga.lives.find_where(life => life.members().has(id))
+
+  // Only the narrator's brothers and sisters belong to no life that was played.
+  theirs = found else return "{person.sex.sibling} {person.name}"
+  is_sibling = saga.lives[theirs].siblings.has(id)
+  title: Text = match (generation - theirs, is_sibling) {
+    (0, true) => person.sex.sibling
+    (0, false) => person.sex.spouse
+    (1, false) => person.sex.parent
+    (steps, true) => "great-".repeat(steps - 1) + person.sex.parents_sibling
+    (steps, false) => "great-".repeat(steps - 2) + "grand{person.sex.parent}"
+  }
+
+  "{title} {person.name}"
+}
+
+// Lists everyone who has been born so far. It doesn't give away a death that's still to come.
+pub fn write_tree(edit page: Page, saga: Saga) {
+  people = saga.family.people
+  founder = saga.lives[0]
+  page.gap()
+  for id in [founder.person] + founder.siblings { page.item("", with_dates(saga, people[id])) }
+
+  for life in saga.lives {
+    marriage = life.marriage else continue
+    page.paragraph(
+      "On {in_words(marriage.date)}, {people[life.person].name} married "
+        + with_dates(saga, people[marriage.spouse])
+    )
+
+    for child in saga.family.children(life.person) {
+      page.item("  - ", with_dates(saga, people[child]))
+    }
+  }
+}
+
+fn with_dates(saga: Saga, person: Person) -> Text {
+  today = saga.family.today
+  if person.is_alive(today) {
+    "{person.name} (born {in_words(person.born)}, now {person.age(today)})"
+  } else {
+    "{person.name} ({in_words(person.born)} to {in_words(person.dies)}, aged {person.age(person.dies)})"
+  }
+}
+
+test "each relative has the right title" {
+  var saga = Saga(3)
+  while saga.question is not none { saga.answer(0) }
+  (founder, brother, wife) = (0, 1, 2)
+  expect relative(saga, 1, founder) == "father Josef"
+  expect relative(saga, 2, founder) == "grandfather Josef"
+  expect relative(saga, 4, founder) == "great-great-grandfather Josef"
+  expect relative(saga, 0, brother) == "brother Gustav"
+  expect relative(saga, 1, brother) == "uncle Gustav"
+  expect relative(saga, 3, brother) == "great-great-uncle Gustav"
+  expect relative(saga, 0, wife) == "wife Hedda"
+  expect relative(saga, 3, wife) == "great-grandmother Hedda"
+}
+
+test "the tree has no death or birth that's still to come" {
+  var page = Page()
+  write_tree(edit page, Saga(3))
+  expect page.lines
+    == ["", "Josef (born 7 August 1861, now 21)", "Gustav (born 6 December 1864, now 18)"]
+}
