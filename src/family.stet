@@ -386,3 +386,13 @@ pub fn Family.thread(self, lesson: Lesson) -> List<Lesson> {
 
   thread
 }
+
+// Returns the event at the far end of a lesson's thread.
+pub fn Family.first_day(self, lesson: Lesson) -> EventId {
+  require @lessons.has(lesson)
+
+  claim result < @events.size and @events[result].motive is :free
+
+  thread = @thread(lesson)
+  thread[thread.size - 1].event
+}

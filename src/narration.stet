@@ -19,7 +19,7 @@ pub fn report(edit page: Page, saga: Saga, all_news: [News]) {
       :learned(lessons) => report_lessons(edit page, saga, lessons)
       :turned(event) => report_sequel(edit page, saga, event)
       :told(event, date) => page.paragraph(
-        "You tell what came of it. {second_person.fill(saga.result_on(event, date))}"
+        "You tell what came of it. {second_person.sentence(saga.result_on(event, date))}"
       )
       :kept_silent =>
         page.paragraph("You say that nothing ever happened to you, and that it's late.")
@@ -56,11 +56,11 @@ fn introduce(edit page: Page, saga: Saga, generation: Int) {
 
 fn report_choice(edit page: Page, saga: Saga, id: EventId) {
   event = saga.family.events[id]
-  page.paragraph(second_person.fill(saga.tales[id].result))
+  page.paragraph(second_person.sentence(saga.tales[id].result))
   if event.motive is :defiance(_, years) {
     page.paragraph(
       "You have overcome it, and it won't hold you again. {sayings.strain(event.deed.way)} "
-        + "It has taken {years.with_noun("year", "years")} off your life."
+        + "It has taken {sayings.years(years)} off your life."
     )
   }
 }
@@ -68,7 +68,7 @@ fn report_choice(edit page: Page, saga: Saga, id: EventId) {
 fn report_sequel(edit page: Page, saga: Saga, id: EventId) {
   turns = saga.family.events[id].deed.outcome.turns else panic("only a turning event is reported")
   sequel = saga.result_on(id, turns)
-  note_year(edit page, turns, "That was not the end of it. {second_person.fill(sequel)}")
+  note_year(edit page, turns, "That was not the end of it. {second_person.sentence(sequel)}")
 }
 
 fn report_missed_visit(edit page: Page, saga: Saga, id: PersonId, date: Date) {
@@ -129,7 +129,7 @@ fn ask_story(edit page: Page, saga: Saga, evening: Evening) {
   for i, id in evening.events {
     event = saga.family.events[id]
     tale = saga.tales[id]
-    page.item("  {i + 1}. ", "{event.date.year}: {second_person.fill("<you> {tale.deed}")}.")
+    page.item("  {i + 1}. ", "{event.date.year}: {second_person.sentence("<you> {tale.deed}")}.")
     verdict = if event.deed.outcome.looks_good(saga.family.today) {
       "It went well"
     } else {
@@ -216,7 +216,7 @@ fn describe_motive(saga: Saga, motive: Motive) -> Text? {
     :habit(origin) => "[Easy] {sayings.motto(saga.family, origin)}"
     :defiance(origin, years) => {
       last_age = person.age(person.dies)
-      "[Costs {years.with_noun("year", "years")}: you'd live to {last_age - years}, not {last_age}] "
+      "[Costs {sayings.years(years)}: you'd live to {last_age - years}, not {last_age}] "
         + "It goes against what you took from {saga.tales[origin.event].title} when you were {person.age(origin.date)}."
     }
   }

@@ -15,6 +15,8 @@ pub fn is_copy(family: Family, lesson: Lesson) -> Bool {
 // Such as "thrift (3)", where the number is the price of going against it.
 pub fn trait_name(leaning: Leaning) -> Text { "{leaning.origin.way.name} ({leaning.strength})" }
 
+pub fn years(count: Int) -> Text { count.with_noun("year", "years") }
+
 table saying(way: Way, is_copied: Bool) -> Str {
   :thrift      | true  => "What you keep keeps you."
   :thrift      | false => "Never stake what you can't lose."

@@ -48,15 +48,17 @@ pub data Voice { name: Text, possessive: Text }
 pub const second_person = Voice { name: "you", possessive: "your" }
 
 pub fn Voice.fill(self, text: Str) -> Text {
-  capitalized(text.replace("<you>", @name).replace("<your>", @possessive))
+  text.replace("<you>", @name).replace("<your>", @possessive)
 }
+
+pub fn Voice.sentence(self, text: Str) -> Text { capitalized(@fill(text)) }
 
 pub fn capitalized(text: Str) -> Text {
   text.first_bytes(1).upper_ascii() + text[min(1, text.size)..]
 }
 
 expect Cast { blanks: [("home", "Alderford")] }.fill("<home>,\n<you>") == "Alderford, <you>"
-expect second_person.fill("<you> kept <your> word.") == "You kept your word."
+expect second_person.sentence("<you> kept <your> word.") == "You kept your word."
 
-expect Voice { name: "Ida", possessive: "her" }.fill("<you> kept <your> word.")
+expect Voice { name: "Ida", possessive: "her" }.sentence("<you> kept <your> word.")
   == "Ida kept her word."

@@ -1,6 +1,7 @@
 // The conversation with the player: a line comes in, and lines go out.
 import ./kinship
 import ./narration
+import ./origins
 import ./page { Page }
 import ./saga { Saga }
 
@@ -31,6 +32,7 @@ pub fn Session.reply(edit self, line: Str) -> Page {
 
   match word {
     "quit" => return @quit()
+    "why" => origins.explain(edit page, @saga)
     "family" => kinship.write_tree(edit page, @saga)
     "help" => {
       explain(edit page)
@@ -67,7 +69,7 @@ fn Session.answer_count(self) -> Int {
 }
 
 fn Session.prompt(self, edit page: Page) {
-  page.paragraph("Choose 1-{@answer_count()}, or type family, help or quit.")
+  page.paragraph("Choose 1-{@answer_count()}, or type why, family, help or quit.")
 }
 
 fn Session.close(self, edit page: Page) {
@@ -78,6 +80,17 @@ fn explain(edit page: Page) {
   page.paragraph(
     "You make a few choices in one life. Children from 5 to 17 learn from the ones that they see, "
       + "most deeply from 7 to 12. They copy what seems to work and rebel against what hurts, and "
-      + "they don't wait to see how it ends."
+      + "they don't wait to see how it ends. A story that you tell them later counts too, but less."
   )
+
+  page.paragraph(
+    "Then you become one of them. What you learned comes easily. You can always go against it, but "
+      + "that costs years of your life, and you may need those to meet your grandchildren."
+  )
+
+  page.gap()
+  page.item("  why     ", "where your habits and reluctances come from")
+  page.item("  family  ", "who is who, and how old")
+  page.item("  help    ", "this, and the question again")
+  page.item("  quit    ", "end the story here")
 }
