@@ -35,7 +35,7 @@ pub fn report(edit page: Page, saga: Saga, all_news: [News]) {
         note_year(
           edit page,
           person.dies,
-          "Your {relative(saga, saga.lives.size - 1, id)} dies, aged {person.age(person.dies)}.",
+          "Your {relative(saga, saga.generation(), id)} dies, aged {person.age(person.dies)}.",
         )
       }
     }
@@ -144,9 +144,15 @@ fn ask_story(edit page: Page, saga: Saga, evening: Evening) {
 
 fn ask_heir(edit page: Page, saga: Saga, children: [PersonId]) {
   open_scene(edit page, saga, "The Brown Shoes")
+  question = if saga.is_last_life() {
+    "Who will write it all down?"
+  } else {
+    "Whose life will you live next?"
+  }
+
   page.paragraph(
     "Your turning points are behind you. You take down the brown shoes, give them a polish, and "
-      + "look along the table at what you have made. Whose life will you live next?"
+      + "look along the table at what you have made. {question}"
   )
 
   for i, child in children {

@@ -35,7 +35,7 @@ fn standing(saga: Saga, theme: Theme) -> Text {
 }
 
 fn recollection(saga: Saga, lesson: Lesson) -> Text {
-  generation = saga.lives.size - 1
+  generation = saga.generation()
   age = saga.family.people[lesson.child].age(lesson.date)
   how = if lesson.source == :witnessed { "you were there when" } else { "you were told how" }
   verdict = if sayings.is_copy(saga.family, lesson) { "It seemed to work" } else { "It hurt" }

@@ -16,6 +16,7 @@ const household_years = [33, 36, 39, 42]
 const visit_year = 40  // The last life's player comes to see the grandchildren, if still alive.
 const story_year = 43
 const handover_year = 47
+const memoir_year = 70  // This is in the last life only.
 
 // How long someone lives if they pay for nothing.
 const shortest_life = 72
@@ -80,6 +81,7 @@ pub type Saga {
   pub readonly lives: List<Life> = [],
   pub readonly tales: List<Tale> = [],      // One for each of the family's events.
   pub readonly question: Question? = none,  // This is none once the saga is over.
+  narrator: PersonId? = none,               // The child of the last life who writes the memoir.
   rng: random.Rng,
   agenda: List<Appointment> = [],  // What's left of this life, in order.
   news: List<News> = [],
@@ -98,6 +100,16 @@ pub fn Saga.new(seed: Int) -> Saga {
 
 // The life that's being played.
 pub fn Saga.life(self) -> read Life { @lives[@lives.size - 1] }
+
+// The latest person to have been given the shoes.
+pub fn Saga.heir(self) -> PersonId { @narrator else @life().person }
+
+// The heir's generation, where the founder's is 0.
+pub fn Saga.generation(self) -> Int {
+  @lives.size - if @narrator is none { 1 } else { 0 }
+}
+
+pub fn Saga.is_last_life(self) -> Bool { @lives.size == lives.scripts.size }
 
 pub fn Saga.home(self) -> Text { names.towns[@departures()] }
 
@@ -162,7 +174,13 @@ fn Saga.tell(edit self, evening: Evening, answer: Int) {
 }
 
 fn Saga.hand_over(edit self, heir: PersonId, children: [PersonId]) {
-  if @lives.size < lives.scripts.size { @begin_life(heir, children.filter(child => child != heir)) }
+  if not @is_last_life() {
+    return @begin_life(heir, children.filter(child => child != heir))
+  }
+
+  // The memoir's family tree covers the years between, so they make no news.
+  @narrator = heir
+  @family.wait_until(@draw_day(@family.people[@life().person].born.year + memoir_year, 11))
 }
 
 fn Saga.begin_life(edit self, person: PersonId, siblings: [PersonId]) {

@@ -1,5 +1,6 @@
 // The conversation with the player: a line comes in, and lines go out.
 import ./kinship
+import ./memoir
 import ./narration
 import ./origins
 import ./page { Page }
@@ -73,6 +74,7 @@ fn Session.prompt(self, edit page: Page) {
 }
 
 fn Session.close(self, edit page: Page) {
+  memoir.write(edit page, @saga)
   page.paragraph("THE END. To meet this family again, start with --seed {@seed}.")
 }
 
@@ -92,5 +94,5 @@ fn explain(edit page: Page) {
   page.item("  why     ", "where your habits and reluctances come from")
   page.item("  family  ", "who is who, and how old")
   page.item("  help    ", "this, and the question again")
-  page.item("  quit    ", "end the story here")
+  page.item("  quit    ", "end the story here, with the memoir so far")
 }
