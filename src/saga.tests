@@ -96,3 +96,73 @@ test "a grandparent misses the grandchildren only by having paid with those year
 
   expect missed > 0
 }
+
+test "every text of every scene can be filled from the people who are alive then" (seed: Int) {
+  var saga = Saga(seed)
+  while saga.question is some(question) {
+    if question is :dilemma(dilemma) {
+      var texts: List<Text> = [dilemma.scene.setup]
+      for choice in dilemma.scene.choices {
+        texts += [choice.label, choice.sign, choice.deed]
+        for fate in [choice.ends_well, choice.ends_badly] {
+          (first, later) = fate.results()
+          texts += ["{first} {later else ""}"]
+        }
+      }
+
+      // A result can come up to two years later.
+      last_day = calendar.months_after(saga.family.today, 24)
+      for text in texts.map(text => scenes.second_person.fill(dilemma.cast.fill(text))) {
+        expect not text.contains("<")
+        for person in saga.family.people {
+          if text.contains(person.name) { expect person.is_alive(last_day) }
+        }
+      }
+    }
+
+    saga.defy()
+  }
+}
+
+// A child can witness each household scene, and hear two stories.
+const most_that_can_be_paid = 3 * household_years.size + 2 * 2
+
+test "nobody can pay so much that they die before their part is played" (seed: Int) {
+  // A parent's last part is in the youngest child's youth, whose result can come two years later.
+  expect shortest_life - most_that_can_be_paid > birth_years[2] + youth_year + 2
+
+  var saga = Saga(seed)
+  while saga.question is not none { saga.defy() }
+  for id, _ in saga.family.people {
+    lessons = saga.family.lessons.filter(lesson => lesson.child == id)
+    paid = saga.family.choices_of(id).sum(event => saga.family.events[event].motive.price())
+    expect paid <= lessons.sum(lesson => lesson.depth) <= most_that_can_be_paid
+  }
+}
+
+test "the result that's told is the one that the children judge" (seed: Int, answers: [Bool; 32]) {
+  var saga = Saga(seed)
+  for is_second in answers {
+    answer = if is_second { 1 } else { 0 }
+    question = copy saga.question else break
+    id = saga.family.events.size
+    saga.answer(answer)
+    :dilemma(dilemma) = question else continue
+
+    choice = dilemma.scene.choices[answer]
+    event = saga.family.events[id]
+    expect event.deed.way == choice.way
+    for day in [event.date, calendar.months_after(event.date, 24)] {
+      // A fate that turns begins with the opposite of its ending.
+      (good, bad) = (choice.ends_well, choice.ends_badly)
+      (same, other) = if event.deed.outcome.looks_good(day) { (good, bad) } else { (bad, good) }
+      var fitting: List<Text> = [
+        match same {
+          :plain(text) | :turns(_, text) => text
+        },
+      ]
+      if other is :turns(first, _) { fitting.push(first) }
+      expect fitting.any(text => dilemma.cast.fill(text) == saga.result_on(id, day))
+    }
+  }
+}

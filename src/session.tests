@@ -1,0 +1,118 @@
+// These tests read whole games as a player would, and check them from the printed words alone.
+import time { Date }
+import ./page { width }
+
+// Returns what's printed at the start, and then after each answer that was a choice.
+fn pages(seed: Int, answers: [u8]) -> List<Page> {
+  var session = Session(seed)
+  var printed: List<Page> = [session.open()]
+  for answer in answers {
+    if session.is_over() { break }
+    printed.push(session.reply("{1 + Int(answer) % session.answer_count()}"))
+  }
+
+  expect session.is_over()
+  printed
+}
+
+// Returns the words without their punctuation, in lower case.
+fn words_of(page: Page) -> List<Text> {
+  punctuation = ascii_set(".,:;()[]\"")
+  page.lines.join(" ").lower_ascii().words().map(word => "{word.trim_chars(punctuation)}")
+}
+
+fn date_in(words: [Text]) -> Date? {
+  [day, month, year, ..] = words else return none
+  month_index = try time.month_names.find_where(name => name.lower_ascii() == month)
+  Date.of(try year.to_int(), month_index + 1, try day.to_int())
+}
+
+// Counts birthdays one at a time.
+fn birthdays(born: Date, day: Date) -> Int {
+  var count = 0
+  while Date.of(born.year + count + 1, born.month, born.day) is some(next) and next <= day {
+    count += 1
+  }
+
+  count
+}
+
+// Reads the birthdays from the memoir's family tree.
+fn births_in(memoir: Page) -> Map<Text, Date> {
+  var births = Map<Text, Date>()
+  tree = memoir.lines.join(" ").lower_ascii().replace("(", "born ").replace("born born", "born")
+  words = tree.words().map(word => "{word.trim_chars(",")}")
+  for i in 1..words.size {
+    if words[i] == "born" and date_in(words[i + 1..]) is some(born) { births[words[i - 1]] = born }
+  }
+
+  births
+}
+
+test "every printed age agrees with the family tree, and the dates run forward" (
+  seed: Int,
+  answers: [u8; 32],
+) {
+  printed = pages(seed, answers)
+  births = births_in(printed[printed.size - 1])
+  expect births.size == 18
+
+  var player = "", today = Date { year: 1, month: 1, day: 1 }, ages_checked = 0
+  for page in printed[..printed.size - 1] {
+    words = words_of(page)
+    for i in 0..words.size {
+      match words[i..] {
+        [name, "marlow", "born", ..] => {
+          player = name
+          expect date_in(words[i + 3..]) == births.get(name)
+        }
+        [_, _, _, "you", "are", age, ..] if date_in(words[i..]) is some(date) => {
+          expect today < date
+          today = date
+          expect age.to_int() == birthdays(births[player], today)
+          ages_checked += 1
+        }
+        // A lesson comes before the next scene's date, so its ages are as of `today` too.
+        [name, age, ..] if births.has(name) and age.to_int() is some(years) and years < 100 =>
+          expect years == birthdays(births[name], today)
+        else => {}
+      }
+    }
+  }
+
+  expect ages_checked == printed.size - 1
+}
+
+test "a choice costs exactly the years that were shown beside it" (seed: Int, answers: [u8; 32]) {
+  var session = Session(seed)
+  var page = session.open()
+  for answer in answers {
+    if session.is_over() { break }
+    number = 1 + Int(answer) % session.answer_count()
+    player = session.saga.life().person
+    person = session.saga.family.people[player]
+    before = person.age(person.dies)
+
+    option = page.lines.join("\n").cut_text("\n  {number}. ").1 else panic("the choice is offered")
+    offer = option.cut_text("\n  {number + 1}. ").0.cut_text("you'd live to ").1
+    page = session.reply("{number}")
+    after = session.saga.family.people[player]
+    expect after.age(after.dies)
+      == if offer is some(text) { text.cut(',').0.to_int() } else { before }
+  }
+}
+
+test "every line fits the page, and no blank is left unfilled" (seed: Int, answers: [u8; 32]) {
+  for page in pages(seed, answers) {
+    for line in page.lines { expect line.size <= width and not line.contains("<") }
+  }
+}
+
+test "asking questions doesn't change the story" (seed: Int) {
+  var curious = Session(seed), plain = Session(seed)
+  expect curious.open() == plain.open()
+  while not plain.is_over() {
+    for command in ["why", "family", "help", "?"] { _ = curious.reply(command) }
+    expect curious.reply("2") == plain.reply("2")
+  }
+}
