@@ -251,9 +251,15 @@ fn Saga.offer_story(edit self, teller: PersonId, listeners: [PersonId]) {
 }
 
 fn Saga.stage(edit self, scene: Scene) -> Dilemma {
+  // No child can fail to notice whether the family moves.
+  can_be_missed = scene.choices[0].way.theme != :home
   var present = List<PersonId>(), absent = List<(PersonId, Absence)>()
   for child in @family.children(@life().person) {
-    if @rng.below(4) == 0 { absent.push((child, @pick(Absence.all))) } else { present.push(child) }
+    if can_be_missed and @rng.below(4) == 0 {
+      absent.push((child, @pick(Absence.all)))
+    } else {
+      present.push(child)
+    }
   }
 
   lucky = @rng.below(2)

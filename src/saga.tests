@@ -166,3 +166,14 @@ test "the result that's told is the one that the children judge" (seed: Int, ans
     }
   }
 }
+
+test "every child is there when the family decides whether to move" (seed: Int) {
+  var saga = Saga(seed)
+  while saga.question is some(question) {
+    if question is :dilemma(dilemma) and dilemma.scene.choices[0].way.theme == :home {
+      expect dilemma.present == saga.family.children(saga.life().person)
+    }
+
+    saga.answer(1)
+  }
+}
