@@ -9,6 +9,7 @@ import ./page { Page, listed }
 import ./saga { Absence, Dilemma, Evening, News, Question, Saga }
 import ./sayings
 import ./scenes { second_person }
+import ./ways { Theme }
 
 pub fn report(edit page: Page, saga: Saga, all_news: [News]) {
   for i, news in all_news {
@@ -151,8 +152,9 @@ fn ask_heir(edit page: Page, saga: Saga, children: [PersonId]) {
   }
 
   page.paragraph(
-    "Your turning points are behind you. You take down the brown shoes, give them a polish, and "
-      + "look along the table at what you have made. {question}"
+    "Your turning points are behind you. {legacy(saga)} You take down the brown shoes, give them a "
+      + "polish, and look at your children, each with the lessons that stuck, and the years that it "
+      + "would cost to go against them. {question}"
   )
 
   for i, child in children {
@@ -168,6 +170,33 @@ fn ask_heir(edit page: Page, saga: Saga, children: [PersonId]) {
       )
     }
   }
+}
+
+type Fortune = good | mixed | bad
+
+// Sums up how the player's choices about these themes have ended.
+fn fortune(saga: Saga, themes: [Theme]) -> Fortune {
+  deeds = saga.family.events
+    .map(event => event.deed)
+    .filter(deed => deed.actor == saga.life().person and themes.has(deed.way.theme))
+  successes = deeds.count(deed => deed.outcome.looks_good(saga.family.today))
+  if successes == deeds.size { :good } else if successes == 0 { :bad } else { :mixed }
+}
+
+fn legacy(saga: Saga) -> Text {
+  means = match fortune(saga, [:money, :home]) {
+    :good => "money in the bank"
+    :mixed => "just enough to get by"
+    :bad => "a drawer full of bills"
+  }
+
+  warmth = match fortune(saga, [:quarrels, :celebrations]) {
+    :good => "a table that people are glad to come back to"
+    :mixed => "one or two subjects that are never mentioned"
+    :bad => "a house where the clock is very loud"
+  }
+
+  "They have left you with {means}, and {warmth}."
 }
 
 fn open_scene(edit page: Page, saga: Saga, title: Str) {

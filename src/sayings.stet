@@ -12,8 +12,10 @@ pub fn is_copy(family: Family, lesson: Lesson) -> Bool {
   lesson.way == family.events[lesson.event].deed.way
 }
 
-// Such as "thrift (3)", where the number is the price of going against it.
-pub fn trait_name(leaning: Leaning) -> Text { "{leaning.origin.way.name} ({leaning.strength})" }
+// Such as "thrift (3 years)", with the price of going against it.
+pub fn trait_name(leaning: Leaning) -> Text {
+  "{leaning.origin.way.name} ({years(leaning.strength)})"
+}
 
 pub fn years(count: Int) -> Text { count.with_noun("year", "years") }
 
