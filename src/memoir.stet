@@ -55,9 +55,8 @@ fn write_chapter(edit page: Page, saga: Saga, theme: Theme) {
     page.paragraph("Here I seem to have been let off. Whatever there was to see, I missed it.")
   }
 
-  for i, first_day in Set.of(others.map(other => saga.family.first_day(other.origin)))
-      .keys()
-      .sorted() {
+  first_days = Set.of(others.map(other => saga.family.first_day(other.origin)))
+  for i, first_day in first_days.keys().sorted() {
     subject = if i == 0 { "A thread that isn't mine" } else { "Another" }
     page.paragraph(
       "{subject} {other_beginning(saga, first_day)}" + heirs_of(saga, others, first_day)

@@ -69,7 +69,11 @@ fn report_choice(edit page: Page, saga: Saga, id: EventId) {
 fn report_sequel(edit page: Page, saga: Saga, id: EventId) {
   turns = saga.family.events[id].deed.outcome.turns else panic("only a turning event is reported")
   sequel = saga.result_on(id, turns)
-  note_year(edit page, turns, "That was not the end of it. {second_person.sentence(sequel)}")
+  note_year(
+    edit page,
+    turns,
+    "More came of {saga.tales[id].title}. {second_person.sentence(sequel)}",
+  )
 }
 
 fn report_missed_visit(edit page: Page, saga: Saga, id: PersonId, date: Date) {

@@ -75,8 +75,8 @@ const catalog = Scene {
       sign: "There's talk of a postal strike.",
       ends_well: :turns(
         """
-          The key machine shrieked all day, and a teacher from the school came in and called <you>
-          the key person, kindly.
+          The key machine shrieked all day, and a customer asked, kindly, whether <you> had once
+          been a shoemaker.
           """,
         """
           A slump took every shop in the street that owed money. One light was still on, and there
