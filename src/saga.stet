@@ -145,10 +145,13 @@ fn Saga.choose(edit self, dilemma: Dilemma, answer: Int) {
   ends_well = answer == dilemma.lucky
 
   (result, sequel) = (if ends_well { choice.ends_well } else { choice.ends_badly }).results()
+
+  // This is drawn even if it isn't needed, so that no choice changes the luck that follows it.
+  turns = @draw_sequel_day()
   outcome = if sequel is none {
     Outcome { began_well: ends_well }
   } else {
-    Outcome { began_well: not ends_well, turns: @draw_sequel_day() }
+    Outcome { began_well: not ends_well, turns }
   }
 
   @tales.push(Tale {

@@ -177,3 +177,20 @@ test "every child is there when the family decides whether to move" (seed: Int) 
     saga.answer(1)
   }
 }
+
+fn luck_of(seed: Int, answer: Int) -> List<(Text, Int, Int)> {
+  var saga = Saga(seed), luck = List<(Text, Int, Int)>()
+  while saga.question is some(question) {
+    if question is :dilemma(dilemma) {
+      luck.push((dilemma.scene.title, dilemma.lucky, dilemma.hinted))
+    }
+
+    saga.answer(answer)
+  }
+
+  luck
+}
+
+test "a seed's scenes and luck don't depend on the answers" (seed: Int) {
+  expect luck_of(seed, 0) == luck_of(seed, 1)
+}
