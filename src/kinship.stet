@@ -49,7 +49,8 @@ fn with_dates(saga: Saga, person: Person) -> Text {
   if person.is_alive(today) {
     "{person.name} (born {in_words(person.born)}, now {person.age(today)})"
   } else {
-    "{person.name} ({in_words(person.born)} to {in_words(person.dies)}, aged {person.age(person.dies)})"
+    dates = "{in_words(person.born)} to {in_words(person.dies)}"
+    "{person.name} ({dates}, aged {person.age(person.dies)})"
   }
 }
 

@@ -22,9 +22,9 @@ pub fn write(edit page: Page, saga: Saga) {
   )
   page.item("", "{saga.home()}, {in_words(today)}")
   page.paragraph(
-    "I am {narrator.age(today)}, and until lately I thought that my character was my own idea. Then "
-      + "I took the newspaper out of a pair of brown shoes, and began asking questions. These are "
-      + "the people who are to blame."
+    "I am {narrator.age(today)}, and until lately I thought that my character was my own idea. "
+      + "Then I took the newspaper out of a pair of brown shoes, and began asking questions. "
+      + "These are the people who are to blame."
   )
 
   kinship.write_tree(edit page, saga)
@@ -79,7 +79,8 @@ fn confession(saga: Saga, leaning: Leaning) -> Text {
   way = leaning.origin.way
   var text = "{habit(way)} Call it {way.name}."
   if saga.family.overcoming(saga.heir(), way.theme) is some(event) {
-    text += " I got the better of it on {in_words(saga.family.events[event].date)}, but I know where it came from."
+    date = in_words(saga.family.events[event].date)
+    text += " I got the better of it on {date}, but I know where it came from."
   }
 
   text
@@ -116,7 +117,8 @@ fn link(saga: Saga, lesson: Lesson) -> Text {
   text += "{verdict}, and {pronoun} drew the moral: {sayings.motto(saga.family, lesson)}"
 
   if event.deed.outcome.turns is some(turns) and lesson.date < turns {
-    text += " It looked different by {turns.year}. {voice.sentence(saga.result_on(lesson.event, turns))} But the lesson had set."
+    sequel = voice.sentence(saga.result_on(lesson.event, turns))
+    text += " It looked different by {turns.year}. {sequel} But the lesson had set."
   }
 
   text
@@ -131,7 +133,8 @@ fn motive(saga: Saga, id: EventId, step: Int) -> Text? {
     :habit(_) if step == 0 => "But {actor.name} was only doing what came easily."
     :habit(_) if step == 1 => "And {actor.name}, too, had been a child once."
     :habit(_) => "Even {actor.name} had it from somewhere."
-    :defiance(_, years) => "That choice cost {actor.name} {sayings.years(years)} of {actor.sex.possessive} life, because it went against something older."
+    :defiance(_, years) => "That choice cost {actor.name} {sayings.years(years)} of "
+      + "{actor.sex.possessive} life, because it went against something older."
   }
 }
 
@@ -144,8 +147,8 @@ fn beginning(saga: Saga, id: EventId) -> Text {
 }
 
 fn other_beginning(saga: Saga, id: EventId) -> Text {
-  "began in {saga.tales[id].place}, on "
-    + "{in_words(saga.family.events[id].date)}, when my {origins.deed(saga, saga.generation(), id)}."
+  "began in {saga.tales[id].place}, on {in_words(saga.family.events[id].date)}, "
+    + "when my {origins.deed(saga, saga.generation(), id)}."
 }
 
 // Names the relatives whose traits go back to this day.
@@ -174,7 +177,8 @@ fn write_ending(edit page: Page, saga: Saga) {
   who = "My {relative(saga, saga.generation(), parent_id)}"
   page.paragraph(
     if parent.is_alive(saga.family.today) {
-      "{who}, who is {parent.age(saga.family.today)}, has read these pages, and says that it wasn't like that at all."
+      "{who}, who is {parent.age(saga.family.today)}, has read these pages, and says "
+        + "that it wasn't like that at all."
     } else {
       "{who} died in {parent.dies.year}, before I had thought of the right questions."
     }
@@ -183,9 +187,12 @@ fn write_ending(edit page: Page, saga: Saga) {
   paid = saga.family.events.sum(event => event.motive.price())
   page.paragraph(
     if paid == 0 {
-      "Not one of us ever went against the grain. I tried the brown shoes on last night, and they fit as if I had never worn any others."
+      "Not one of us ever went against the grain. I tried the brown shoes on last night, "
+        + "and they fit as if I had never worn any others."
     } else {
-      "Between us we have paid {sayings.years(paid)} of life to do what didn't come naturally. I tried the brown shoes on last night. They pinch, but it turns out that you can walk in them in any direction."
+      "Between us we have paid {sayings.years(paid)} of life to do what didn't come naturally. "
+        + "I tried the brown shoes on last night. They pinch, but it turns out that you can "
+        + "walk in them in any direction."
     }
   )
 }

@@ -157,8 +157,8 @@ fn ask_heir(edit page: Page, saga: Saga, children: [PersonId]) {
 
   page.paragraph(
     "Your turning points are behind you. {legacy(saga)} You take down the brown shoes, give them a "
-      + "polish, and look at your children, each with the lessons that stuck, and the years that it "
-      + "would cost to go against them. {question}"
+      + "polish, and look at your children, each with the lessons that stuck, and the years "
+      + "that it would cost to go against them. {question}"
   )
 
   for i, child in children {
@@ -256,7 +256,8 @@ fn describe_motive(saga: Saga, motive: Motive) -> Text? {
     :defiance(origin, years) => {
       last_age = person.age(person.dies)
       "[Costs {sayings.years(years)}: you'd live to {last_age - years}, not {last_age}] "
-        + "It goes against what you took from {saga.tales[origin.event].title} when you were {person.age(origin.date)}."
+        + "It goes against what you took from {saga.tales[origin.event].title} "
+        + "when you were {person.age(origin.date)}."
     }
   }
 }

@@ -27,7 +27,8 @@ fn standing(saga: Saga, theme: Theme) -> Text {
   player = saga.life().person
   leaning = saga.family.leaning(player, theme) else return "your lessons cancel out."
   if saga.family.overcoming(player, theme) is some(event) {
-    return "you overcame your {leaning.origin.way.name} on {in_words(saga.family.events[event].date)}."
+    date = in_words(saga.family.events[event].date)
+    return "you overcame your {leaning.origin.way.name} on {date}."
   }
 
   way = leaning.origin.way
