@@ -18,3 +18,21 @@
    before they're born or after they've died.
 6. The memoir follows every family trait back to the day it began, and tells only what happened in
    my game.
+
+## Other rules
+- A lesson's depth is 2 if it was witnessed and 1 if it was told, and 1 more from the ages of 7 to 12.
+- A price is a year for each unit of depth by which the lessons against a choice outweigh those for
+  it. Lessons that cancel out leave no trait.
+- A trait's origin is the deepest of the lessons on its side.
+- Once a reluctance is overcome, that theme has no hold on the person for the rest of their life.
+- The day a trait began is found by following its origin back, through choices that obeyed or defied
+  an older lesson, to one that did neither. So a trait may have begun as its opposite.
+- A choice's first result comes within days, and counts as visible to its witnesses. A later result,
+  if there is one, comes within two years.
+- One of the two choices in a scene ends well, and the hint points to it four times in five.
+- A child misses one scene in four, but never one about moving house.
+- People tell only their own choices. Each player can tell one to one child, and one to all the
+  grandchildren if they live until that winter.
+- People live to between 72 and 80, less what they pay.
+- The founder inherits nothing, so quitting in the first life gives no memoir. In a later life, the
+  memoir is by the person being played, and leaves out their own children's traits.
