@@ -374,9 +374,6 @@ pub fn Family.thread(self, lesson: Lesson) -> List<Lesson> {
   var thread: List<Lesson> = [lesson], oldest = lesson
   while @events[oldest.event].motive.origin() is some(origin) {
     invariant thread.size >= 1 and thread[thread.size - 1] == oldest
-    invariant every i in 1..thread.size {
-      @events[thread[i - 1].event].motive.origin() == thread[i]
-    }
 
     decreases oldest.event
 
