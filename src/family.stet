@@ -184,6 +184,14 @@ pub type Family {
       :defiance(origin, years) => event.deed.way == origin.way.opposite() and years >= 1
     }
   }
+  // Nobody pays twice for the same theme.
+  claim every id, event in @events {
+    if event.motive.price() > 0 {
+      every earlier in 0..id {
+        not overcomes(@events[earlier], event.deed.actor, event.deed.way.theme)
+      }
+    }
+  }
   // Time never runs backwards, and no event or lesson is ever changed or forgotten.
   claim every method { old @today <= @today }
   claim every method {
@@ -232,6 +240,13 @@ pub fn Family.choices_of(self, person: PersonId) -> List<EventId> {
 
 // Returns the total depth of a person's lessons in favor of a way.
 fn Family.pull(self, person: PersonId, way: Way) -> Int {
+  // The claims about traits and prices rest on this, so it's stated apart from the code.
+  claim result == @lessons.sum(lesson => if lesson.child == person and lesson.way == way {
+    lesson.depth
+  } else {
+    0
+  })
+
   @lessons
     .filter(lesson => lesson.child == person and lesson.way == way)
     .sum(lesson => lesson.depth)
@@ -249,6 +264,15 @@ pub fn Family.leaning(self, person: PersonId, theme: Theme) -> Leaning? {
         == @pull(person, leaning.origin.way) - @pull(person, leaning.origin.way.opposite())
   }
 
+  // Its origin is the deepest of the lessons on its side.
+  claim if result is some(leaning) {
+    every lesson in @lessons {
+      if lesson.child == person and lesson.way == leaning.origin.way {
+        lesson.depth <= leaning.origin.depth
+      }
+    }
+  }
+
   (one, other) = theme.ways()
   balance = @pull(person, one) - @pull(person, other)
   if balance == 0 { return none }
@@ -261,8 +285,20 @@ pub fn Family.leanings(self, person: PersonId) -> List<Leaning> {
   Theme.all.filter_map(theme => @leaning(person, theme))
 }
 
+spec fn overcomes(event: Event, person: PersonId, theme: Theme) -> Bool {
+  match event.motive {
+    :free | :habit(_) => false
+    :defiance(_, _) => event.deed.actor == person and event.deed.way.theme == theme
+  }
+}
+
 // Returns the event in which a person overcame their reluctance about a theme, if they have.
 pub fn Family.overcoming(self, person: PersonId, theme: Theme) -> EventId? {
+  claim if result is some(id) { id < @events.size and overcomes(@events[id], person, theme) }
+  claim if result is none {
+    every event in @events { not overcomes(event, person, theme) }
+  }
+
   @events.find_where(
     event => event.deed.actor == person
       and event.deed.way.theme == theme
@@ -280,6 +316,20 @@ pub fn Family.motive_for(self, person: PersonId, way: Way) -> Motive {
     } else {
       0
     }
+
+  // Until it's overcome, a trait is behind both ways of choosing, and nothing else ever is.
+  claim result.origin()
+    == if @overcoming(person, way.theme) is none {
+      @leaning(person, way.theme)?.origin
+    } else {
+      none
+    }
+
+  claim match result {
+    :free => true
+    :habit(origin) => origin.way == way
+    :defiance(origin, years) => origin.way == way.opposite() and years >= 1
+  }
 
   if @overcoming(person, way.theme) is not none { return :free }
   leaning = @leaning(person, way.theme) else return :free
@@ -389,6 +439,7 @@ pub fn Family.first_day(self, lesson: Lesson) -> EventId {
   require @lessons.has(lesson)
 
   claim result < @events.size and @events[result].motive is :free
+  claim result == @thread(lesson).last()?.event
 
   thread = @thread(lesson)
   thread[thread.size - 1].event

@@ -127,6 +127,26 @@ test "lessons that disagree weaken each other, and can cancel out" {
   expect family.leaning(ida, :money) is none
 }
 
+test "a trait's origin is its deepest lesson, and the earliest if there's a tie" {
+  var family = household()
+  for age in [5, 8, 11, 14] {
+    family.wait_until(date(1891 + age, 7, 1))
+    _ = family.decide(deed_by(anton, :pride, worked, [tom]))
+  }
+
+  expect family.leaning(tom, :quarrels) == Leaning {
+    origin: Lesson {
+      child: tom,
+      event: 1,
+      date: date(1899, 7, 1),
+      source: :witnessed,
+      way: :pride,
+      depth: 3,
+    },
+    strength: 10,
+  }
+}
+
 test "a thread runs through a habit or a defiance to the choice that began it" {
   way = each(Way.thrift, Way.daring)
   var family = thrifty_ida()
