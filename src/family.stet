@@ -26,11 +26,24 @@ pub data Person {
   parent: PersonId? = none,  // The parent who was born into the family.
 }
 
-pub fn Person.age(self, day: Date) -> Int { calendar.age(@born, day) }
+// The claims on `Family` rest on this and the next few functions, so each has a claim of its own.
+pub fn Person.age(self, day: Date) -> Int {
+  claim (@born.year + result, @born.month, @born.day) <= (day.year, day.month, day.day)
+  claim (day.year, day.month, day.day) < (@born.year + result + 1, @born.month, @born.day)
 
-pub fn Person.is_alive(self, day: Date) -> Bool { @born <= day and day < @dies }
+  calendar.age(@born, day)
+}
+
+pub fn Person.is_alive(self, day: Date) -> Bool {
+  claim result == not (day < @born or @dies <= day)
+
+  @born <= day and day < @dies
+}
 
 pub fn Person.is_living_adult(self, day: Date) -> Bool {
+  claim result
+    == (day < @dies and (@born.year + 18, @born.month, @born.day) <= (day.year, day.month, day.day))
+
   @is_alive(day) and @age(day) >= age_of_majority
 }
 
@@ -63,6 +76,8 @@ pub type Motive =
   | defiance(Lesson, years: Int)  // It overcame a reluctance, at the price of years of life.
 
 pub fn Motive.origin(self) -> Lesson? {
+  claim (result is none) == (self is :free)
+
   match self {
     :free => none
     :habit(lesson) | :defiance(lesson, _) => lesson
@@ -70,6 +85,11 @@ pub fn Motive.origin(self) -> Lesson? {
 }
 
 pub fn Motive.price(self) -> Int {
+  claim match self {
+    :free | :habit(_) => result == 0
+    :defiance(_, years) => result == years
+  }
+
   if self is :defiance(_, years) { years } else { 0 }
 }
 
@@ -109,6 +129,8 @@ pub fn Deed.teaches(self, day: Date) -> Way {
 pub data Leaning { origin: Lesson, strength: Int }
 
 fn are_alive(people: [Person], ids: [PersonId], day: Date) -> Bool {
+  claim result == every id in ids { id < people.size and people[id].is_alive(day) }
+
   ids.all(id => id < people.size and people[id].is_alive(day))
 }
 
@@ -161,6 +183,12 @@ pub type Family {
       )
     }
   }
+  // Seeing goes deeper than hearing, and either goes deeper from the ages of 7 to 12.
+  claim every lesson in @lessons {
+    lesson.depth
+      == (if lesson.source == :witnessed { 2 } else { 1 })
+        + (if 7 <= @people[lesson.child].age(lesson.date) <= 12 { 1 } else { 0 })
+  }
   // The child copies what looked good on the day of the lesson, and rebels against what didn't.
   claim every lesson in @lessons {
     lesson.way.theme == @events[lesson.event].deed.way.theme
@@ -192,19 +220,30 @@ pub type Family {
       }
     }
   }
-  // Time never runs backwards, and no event or lesson is ever changed or forgotten.
+  // Time never runs backwards, and no event, story or lesson is ever changed or forgotten.
   claim every method { old @today <= @today }
   claim every method {
     (old @events).size <= @events.size and @events[..(old @events).size] == old @events
   }
   claim every method {
+    (old @tellings).size <= @tellings.size and @tellings[..(old @tellings).size] == old @tellings
+  }
+  claim every method {
     (old @lessons).size <= @lessons.size and @lessons[..(old @lessons).size] == old @lessons
+  }
+  // Nothing about a person ever changes, except that their death may come sooner.
+  claim every method {
+    (old @people).size <= @people.size and every id, person in old @people {
+      @people[id] == Person { ..person, dies: @people[id].dies } and @people[id].dies <= person.dies
+    }
   }
 
 pub fn Family.new(today: Date) -> Family { Family { today } }
 
 pub fn Family.wait_until(edit self, day: Date) {
   require @today <= day
+
+  claim identical(self, Family { ..old self, today: day })
 
   @today = day
 }
@@ -215,12 +254,21 @@ pub fn Family.add(edit self, take person: Person) -> PersonId {
     parent < @people.size and @people[parent].is_living_adult(person.born)
   }
 
+  claim result == (old @people).size
+  claim identical(self, Family { ..old self, people: @people })
+  claim @people == old @people + [old person]
+
   @people.push(person)
   @people.size - 1
 }
 
 // Returns the children from the eldest to the youngest, if they were added as they were born.
 pub fn Family.children(self, parent: PersonId) -> List<PersonId> {
+  claim every id in result { id < @people.size and @people[id].parent == parent }
+  claim every id, person in @people {
+    if person.parent == parent { result.has(id) }
+  }
+
   var children = List<PersonId>()
   for id, person in @people {
     if person.parent == parent { children.push(id) }
@@ -230,6 +278,11 @@ pub fn Family.children(self, parent: PersonId) -> List<PersonId> {
 }
 
 pub fn Family.choices_of(self, person: PersonId) -> List<EventId> {
+  claim every id in result { id < @events.size and @events[id].deed.actor == person }
+  claim every id, event in @events {
+    if event.deed.actor == person { result.has(id) }
+  }
+
   var choices = List<EventId>()
   for id, event in @events {
     if event.deed.actor == person { choices.push(id) }
@@ -361,22 +414,33 @@ pub fn Family.decide(edit self, take deed: Deed) -> EventId {
   spec way = (old deed).way
 
   // The choice is recorded as it was made.
-  claim result == (old @events).size and @events[result].deed == old deed
+  claim result == (old @events).size and @events.size == result + 1
+  claim @events[result]
+    == Event { date: old @today, deed: old deed, motive: (old self).motive_for(actor, way) }
+  claim @today == old @today and @tellings == old @tellings
 
   // The chooser pays the price that `motive_for` gave, and nobody else pays anything.
   claim @people[actor].dies.year
     == (old @people)[actor].dies.year - (old self).motive_for(actor, way).price()
+  claim @people[actor].dies.month == (old @people)[actor].dies.month
+  claim if (old @people)[actor].dies.day <= 28 {
+    @people[actor].dies.day == (old @people)[actor].dies.day
+  }
+
   claim every id, person in old @people { id == actor or @people[id] == person }
 
   // A reluctance is only paid for once.
   claim if (old self).motive_for(actor, way).price() > 0 { @motive_for(actor, way).price() == 0 }
 
-  // Every witness of an impressionable age learns from it.
+  // Every witness of an impressionable age learns from it, and there are no other new lessons.
   claim every child in (old deed).witnesses {
-    if @people[child].is_impressionable(@today) {
+    if 5 <= @people[child].age(@today) <= 17 {
       @lessons.any(lesson => lesson.child == child and lesson.event == result)
     }
   }
+
+  claim @lessons.size - (old @lessons).size
+    == (old deed).witnesses.count(child => 5 <= (old @people)[child].age(old @today) <= 17)
 
   event = @events.size
   learned = deed.witnesses.filter_map(child => @lesson_for(child, event, deed, :witnessed))
@@ -392,14 +456,28 @@ pub fn Family.tell(edit self, event: EventId, listeners: [PersonId]) {
   require event < @events.size and @people[@events[event].deed.actor].is_alive(@today)
   require are_alive(@people, listeners, @today)
 
-  // Every listener of an impressionable age learns from it.
+  // The story is recorded as it was told, and it costs nobody anything.
+  claim @tellings.size == (old @tellings).size + 1
+  claim @tellings.last() is some(telling)
+    and telling.date == @today
+    and telling.event == event
+    and telling.listeners == listeners
+  claim identical(self, Family { ..old self, tellings: @tellings, lessons: @lessons })
+
+  // Every listener of an impressionable age learns from it, and there are no other new lessons.
   claim every child in listeners {
-    if @people[child].is_impressionable(@today) {
-      @lessons.any(
-        lesson => lesson.child == child and lesson.event == event and lesson.date == @today
+    if 5 <= @people[child].age(@today) <= 17 {
+      @lessons[(old @lessons).size..].any(
+        lesson => lesson.child == child
+          and lesson.event == event
+          and lesson.date == @today
+          and lesson.source == :told
       )
     }
   }
+
+  claim @lessons.size - (old @lessons).size
+    == listeners.count(child => 5 <= @people[child].age(@today) <= 17)
 
   learned = listeners.filter_map(child => @lesson_for(child, event, @events[event].deed, :told))
   @tellings.push(Telling { date: @today, event, listeners })
