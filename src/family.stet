@@ -269,6 +269,11 @@ pub fn Family.children(self, parent: PersonId) -> List<PersonId> {
     if person.parent == parent { result.has(id) }
   }
 
+  // Nobody is listed twice.
+  claim every i in 0..result.size {
+    every j in 0..i { result[j] < result[i] }
+  }
+
   var children = List<PersonId>()
   for id, person in @people {
     if person.parent == parent { children.push(id) }

@@ -86,6 +86,11 @@ pub type Saga {
   agenda: List<Appointment> = [],  // What's left of this life, in order.
   news: List<News> = [],
 }
+  // Every event has its words, which have a sequel exactly if its result turns.
+  claim @tales.size == @family.events.size
+  claim every id, tale in @tales {
+    (tale.sequel is none) == (@family.events[id].deed.outcome.turns is none)
+  }
 
 pub fn Saga.new(seed: Int) -> Saga {
   var rng = random.new(seed)
@@ -117,6 +122,11 @@ fn Saga.departures(self) -> Int { @family.events.count(event => event.deed.way =
 
 // Returns the latest result of an event that could be seen on this day.
 pub fn Saga.result_on(self, event: EventId, day: Date) -> Str {
+  claim match @family.events[event].deed.outcome.turns {
+    some(turns) if turns <= day => @tales[event].sequel == result
+    else => @tales[event].result == result
+  }
+
   tale = @tales[event]
   if not @family.events[event].deed.outcome.has_turned(day) { return tale.result }
   tale.sequel else panic("an event that turns has a sequel")
@@ -141,6 +151,16 @@ pub fn Saga.answer(edit self, answer: Int) {
 }
 
 fn Saga.choose(edit self, dilemma: Dilemma, answer: Int) {
+  // The record gets the choice that the player made, seen by the children who were there. It ends
+  // well exactly if it was the lucky one.
+  claim @family.events.size == (old @family.events).size + 1
+  claim @family.events.last() is some(event)
+    and event.deed.actor == (old self).life().person
+    and event.deed.way == dilemma.scene.choices[answer].way
+    and event.deed.witnesses == dilemma.present
+    and event.deed.outcome.looks_good(event.deed.outcome.turns else event.date)
+      == (answer == dilemma.lucky)
+
   choice = dilemma.scene.choices[answer]
   ends_well = answer == dilemma.lucky
 
@@ -154,6 +174,8 @@ fn Saga.choose(edit self, dilemma: Dilemma, answer: Int) {
     Outcome { began_well: not ends_well, turns }
   }
 
+  deed = Deed { actor: @life().person, way: choice.way, witnesses: dilemma.present, outcome }
+
   @tales.push(Tale {
     title: dilemma.scene.title,
     place: @home(),
@@ -162,13 +184,20 @@ fn Saga.choose(edit self, dilemma: Dilemma, answer: Int) {
     sequel: sequel.map(text => dilemma.cast.fill(text)),
   })
 
-  deed = Deed { actor: @life().person, way: choice.way, witnesses: dilemma.present, outcome }
-
   // allow(slow-guard): it checks three children at most.
   @news.push(:chose(@family.decide(deed)))
 }
 
 fn Saga.tell(edit self, evening: Evening, answer: Int) {
+  // The children who were there hear the story that the player picked. Silence teaches nothing.
+  claim match evening.events.get(answer) {
+    some(event) => @family.tellings.size == (old @family.tellings).size + 1
+      and @family.tellings.last() is some(telling)
+      and telling.event == event
+      and telling.listeners == evening.listeners
+    none => identical(@family, old @family)
+  }
+
   event = evening.events.get(answer) else return @news.push(:kept_silent)
 
   // allow(slow-guard): it checks three children at most.
@@ -228,17 +257,54 @@ fn Saga.advance(edit self) {
 
 // Reports the deaths and the late results that come on the way.
 fn Saga.wait_until(edit self, day: Date) {
+  // None of them is left out.
+  claim every id, person in old @family.people {
+    if old @family.today < person.dies <= day { @news.has(:died(id)) }
+  }
+
+  claim every id, event in old @family.events {
+    if event.deed.outcome.turns is some(turns) and old @family.today < turns <= day {
+      @news.has(:turned(id))
+    }
+  }
+
+  // None is given away early, or was due in an earlier wait.
+  claim every news in @news[(old @news).size..] {
+    date_of(old @family, news) is some(date) and old @family.today < date <= day
+  }
+
   var due = List<(Date, News)>()
-  for id, person in @family.people { due.push((person.dies, :died(id))) }
+  for id, person in @family.people {
+    invariant every earlier in 0..id { due.has((@family.people[earlier].dies, :died(earlier))) }
+    invariant every item in due { date_of(@family, item.1) == item.0 }
+
+    due.push((person.dies, :died(id)))
+  }
+
   for id, event in @family.events {
+    invariant every earlier, person in @family.people { due.has((person.dies, :died(earlier))) }
+    invariant every earlier in 0..id {
+      if @family.events[earlier].deed.outcome.turns is some(turns) {
+        due.has((turns, :turned(earlier)))
+      }
+    }
+
+    invariant every item in due { date_of(@family, item.1) == item.0 }
+
     if event.deed.outcome.turns is some(turns) { due.push((turns, :turned(id))) }
   }
 
-  for (date, news) in due.sorted_by(item => item.0) {
-    if @family.today < date and date <= day { @news.push(news) }
-  }
-
+  passed = due.filter(item => @family.today < item.0 and item.0 <= day)
+  @news.append(passed.sorted_by(item => item.0).map(item => item.1))
   @family.wait_until(day)
+}
+
+spec fn date_of(family: Family, news: News) -> Date? {
+  match news {
+    :died(id) => family.people.get(id)?.dies
+    :turned(id) => family.events.get(id)?.deed.outcome.turns
+    else => none
+  }
 }
 
 fn Saga.receive(edit self, elder: PersonId) {
@@ -254,10 +320,27 @@ fn Saga.offer_story(edit self, teller: PersonId, listeners: [PersonId]) {
 }
 
 fn Saga.stage(edit self, scene: Scene) -> Dilemma {
+  // Each of the player's children is either there or elsewhere, and nobody else is there.
+  spec own = (old self).family.children((old self).life().person)
+  claim every child in own {
+    result.present.has(child) != result.absent.any(away => away.0 == child)
+  }
+
+  claim every child in result.present { own.has(child) }
+  claim if scene.choices[0].way.theme == :home { result.absent.is_empty() }
+
   // No child can fail to notice whether the family moves.
   can_be_missed = scene.choices[0].way.theme != :home
+  children = @family.children(@life().person)
   var present = List<PersonId>(), absent = List<(PersonId, Absence)>()
-  for child in @family.children(@life().person) {
+  for at, child in children {
+    invariant every each in children[..at] {
+      present.has(each) or absent.any(away => away.0 == each)
+    }
+
+    invariant every each in present { children[..at].has(each) }
+    invariant every away in absent { children[..at].has(away.0) and not present.has(away.0) }
+
     if can_be_missed and @rng.below(4) == 0 {
       absent.push((child, @pick(Absence.all)))
     } else {
