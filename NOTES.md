@@ -29,7 +29,8 @@
   an older lesson, to one that did neither. So a trait may have begun as its opposite.
 - A choice's first result comes within days, and counts as visible to its witnesses. A later result,
   if there is one, comes within two years.
-- One of the two choices in a scene ends well, and the hint points to it four times in five.
+- One of the two choices in a scene ends well, at even odds, and the hint points to it four times
+  in five.
 - A child misses one scene in four, but never one about moving house.
 - People tell only their own choices. Each player can tell one to one child, and one to all the
   grandchildren if they live until that winter.

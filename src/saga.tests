@@ -194,3 +194,112 @@ fn luck_of(seed: Int, answer: Int) -> List<(Text, Int, Int)> {
 test "a seed's scenes and luck don't depend on the answers" (seed: Int) {
   expect luck_of(seed, 0) == luck_of(seed, 1)
 }
+
+// The seeds are fixed, so the counts in the next tests are the same on every run. Each range is
+// some four standard deviations either side of the odds in NOTES.md.
+fn dilemmas_of(seeds: Int) -> List<Dilemma> {
+  var dilemmas = List<Dilemma>()
+  for seed in 0..seeds {
+    var saga = Saga(seed)
+    while saga.question is some(question) {
+      if question is :dilemma(dilemma) { dilemmas.push(dilemma) }
+      saga.answer(0)
+    }
+  }
+
+  dilemmas
+}
+
+test "either choice is as likely to end well, and the hint is right four times in five" {
+  dilemmas = dilemmas_of(400)
+  expect dilemmas.size == 8000
+  for lucky in 0..2 {
+    with_luck = dilemmas.filter(dilemma => dilemma.lucky == lucky)
+    expect 3820 <= with_luck.size <= 4180
+    right = with_luck.count(dilemma => dilemma.hinted == lucky)
+    expect 775 <= 1000 * right / with_luck.size <= 825
+  }
+}
+
+test "a child misses one scene in four, of those that can be missed" {
+  missable = dilemmas_of(400).filter(dilemma => dilemma.scene.choices[0].way.theme != :home)
+  missed = missable.sum(dilemma => dilemma.absent.size)
+  expect missed + missable.sum(dilemma => dilemma.present.size) == 14_400
+  expect 3390 <= missed <= 3810
+}
+
+test "people live to every age from 72 to 80 and no other, less what they pay" {
+  var ages = Set<Int>()
+  for seed in 0..100 {
+    family = played_out(seed, 1).family
+    for id, person in family.people {
+      paid = family.choices_of(id).sum(event => family.events[event].motive.price())
+      ages.add(person.age(person.dies) + paid)
+    }
+  }
+
+  expect ages.keys().sorted() == [72, 73, 74, 75, 76, 77, 78, 79, 80]
+}
+
+test "a player can tell one child, and then all the grandchildren if they're still alive" (
+  seed: Int,
+) {
+  var saga = Saga(seed), evenings = List<(Evening, Date)>()
+  while saga.question is some(question) {
+    if question is :story(evening) { evenings.push((evening, saga.family.today)) }
+    saga.defy()
+  }
+
+  people = saga.family.people
+  missed = saga.take_news().filter_map(news => {
+    if news is :missed_visit(elder, date) { (elder, date) } else { none }
+  })
+
+  for i, life in saga.lives {
+    own = evenings.filter(each => each.0.teller == life.person)
+    for (evening, _) in own {
+      expect evening.events == [5 * i, 5 * i + 1, 5 * i + 2, 5 * i + 3, 5 * i + 4]
+    }
+
+    expect own[0].0.listeners is [child] and people[child].parent == life.person
+    heir = saga.lives.get(i + 1)?.person else {
+      expect own.size == 1
+      continue
+    }
+
+    if missed.first_where(visit => visit.0 == life.person) is some((_, date)) {
+      expect own.size == 1 and people[life.person].dies <= date
+    } else {
+      expect own.size == 2 and own[1].0.listeners == saga.family.children(heir)
+      expect own[1].1 < people[life.person].dies
+    }
+  }
+}
+
+test "spouses are grown up and alive at the wedding, and at each birth after it" (seed: Int) {
+  var saga = Saga(seed)
+  while saga.question is not none { saga.defy() }
+  people = saga.family.people
+  expect Set.of(people.map(person => person.name)).size == people.size
+  for life in saga.lives {
+    marriage = life.marriage else panic("every life has a wedding")
+    births = saga.family.children(life.person).map(child => people[child].born)
+    expect ([marriage.date] + births).is_sorted()
+    for day in [marriage.date] + births {
+      expect people[life.person].is_living_adult(day)
+      expect people[marriage.spouse].is_living_adult(day)
+    }
+  }
+}
+
+test "the memoir is by the child who was picked last, and is written in their lifetime" (
+  seed: Int,
+) {
+  answer = each(0..3)
+  var saga = Saga(seed)
+  while not (saga.is_last_life() and saga.question is some(:heir(_))) { saga.defy() }
+  children = saga.family.children(saga.life().person)
+  saga.answer(answer)
+  expect saga.question is none and saga.heir() == children[answer]
+  expect saga.family.people[saga.heir()].is_living_adult(saga.family.today)
+}
