@@ -1,6 +1,7 @@
 // These tests read whole games as a player would, and check them from the printed words alone.
 import time { Date }
 import ./page { width }
+import ./reading { birthdays }
 
 // Returns what's printed at the start, and then after each answer that was a choice.
 fn pages(seed: Int, answers: [u8]) -> List<Page> {
@@ -25,16 +26,6 @@ fn date_in(words: [Text]) -> Date? {
   [day, month, year, ..] = words else return none
   month_index = try time.month_names.find_where(name => name.lower_ascii() == month)
   Date.of(try year.to_int(), month_index + 1, try day.to_int())
-}
-
-// Counts birthdays one at a time.
-fn birthdays(born: Date, day: Date) -> Int {
-  var count = 0
-  while Date.of(born.year + count + 1, born.month, born.day) is some(next) and next <= day {
-    count += 1
-  }
-
-  count
 }
 
 // Reads the birthdays from the memoir's family tree.

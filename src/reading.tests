@@ -1,0 +1,147 @@
+// Helpers for the tests that hold the printed words to the family's record. They work out ages and
+// wording for themselves, so that they can't share a mistake with the code that prints.
+import time { Date }
+import ./family { Lesson }
+import ./names
+import ./page { Page }
+import ./saga { Question, Saga }
+import ./session { Session }
+import ./ways { Way }
+
+// There are enough of these for a whole game. Each is taken modulo the number of choices.
+pub type Answers = [u8; 32]
+
+// One question of a game and its answer, both as they were printed and as they were recorded.
+pub data Turn {
+  before: Saga,
+  question: Question,
+  asked: List<Text>,  // The question's paragraphs, from its heading to the prompt.
+  answer: Int,
+  after: Saga,
+}
+
+// Plays a game by typing into a Session, and plays the same answers in a Saga beside it.
+pub fn turns(seed: Int, answers: Answers) -> List<Turn> {
+  var session = Session(seed), saga = Saga(seed), played = List<Turn>()
+  var printed = paragraphs(session.open())
+  for drawn in answers {
+    question = copy saga.question else break
+    before = copy saga
+    asked = copy printed[last_heading(printed)..]
+    answer = Int(drawn) % question.answer_count()
+    saga.answer(answer)
+    printed = paragraphs(session.reply("{answer + 1}"))
+    played.push(Turn { before, question, asked, answer, after: saga })
+  }
+
+  expect session.is_over() and saga.question is none
+  played
+}
+
+// Returns each paragraph on one line, with single spaces. A rule becomes "---" or "===".
+pub fn paragraphs(page: Page) -> List<Text> {
+  page.lines
+    .split_where(line => line.is_empty())
+    .filter(lines => not lines.is_empty())
+    .map(lines => lines.join(" ").words().map(word => short_rule(word)).join(" "))
+}
+
+fn short_rule(word: Str) -> Text {
+  if word.starts_with("---") or word.starts_with("===") { word.first_bytes(3) } else { word }
+}
+
+fn last_heading(printed: [Text]) -> Int {
+  printed.find_last_where(text => text.contains(" --- ")) else panic("a question has a heading")
+}
+
+// Expects exactly these paragraphs, where a * stands for any wording that states no fact.
+pub fn expect_reads(printed: [Text], patterns: [Text]) {
+  read = List.filled_by(printed.size, i => {
+    if patterns.get(i) is some(pattern) and fits(printed[i], pattern) {
+      pattern
+    } else {
+      printed[i]
+    }
+  })
+
+  for i in 0..max(read.size, patterns.size) { expect read.get(i) == patterns.get(i) }
+}
+
+fn fits(text: Str, pattern: Str) -> Bool {
+  (fixed, after_star) = pattern.cut('*')
+  rest = text.strip_prefix(fixed) else return false
+  tail = after_star else return rest.is_empty()
+  for skipped in 0..=rest.size {
+    if fits(rest[skipped..], tail) { return true }
+  }
+
+  false
+}
+
+expect fits("a b c", "a b c") and fits("a b c", "a*c") and fits("a b c", "* b *")
+expect not fits("a b c", "a b") and not fits("a b c", "a*b") and not fits("a b c", "b*")
+
+// Counts birthdays one at a time.
+pub fn birthdays(born: Date, day: Date) -> Int {
+  var count = 0
+  while Date.of(born.year + count + 1, born.month, born.day) is some(next) and next <= day {
+    count += 1
+  }
+
+  count
+}
+
+pub fn years(count: Int) -> Text {
+  if count == 1 { "1 year" } else { "{count} years" }
+}
+
+pub fn and_list(items: [Text]) -> Text {
+  var text = ""
+  for i, item in items {
+    if i > 0 {
+      text += if i == items.size - 1 { " and " } else { ", " }
+    }
+
+    text += item
+  }
+
+  text
+}
+
+// Returns the child's own words for a lesson, in quotes.
+pub fn moral(saga: Saga, lesson: Lesson) -> Text {
+  "\"{moral_of(saga.family.events[lesson.event].deed.way, seemed_to_work(saga, lesson))}\""
+}
+
+pub fn seemed_to_work(saga: Saga, lesson: Lesson) -> Bool {
+  saga.family.events[lesson.event].deed.outcome.looks_good(lesson.date)
+}
+
+table moral_of(done: Way, worked: Bool) -> Str {
+  :thrift      | true  => "What you keep keeps you."
+  :thrift      | false => "I won't die with it all in a tin."
+  :daring      | true  => "Money is for throwing at chances."
+  :daring      | false => "Never stake what you can't lose."
+  :rootedness  | true  => "Stay put, and things come round."
+  :rootedness  | false => "Get out while you can."
+  :wandering   | true  => "There is always a better town."
+  :wandering   | false => "Nothing good is down that road."
+  :peacemaking | true  => "Give a little, and keep everybody."
+  :peacemaking | false => "Nobody is going to walk over me."
+  :pride       | true  => "Stand up straight, and they back down."
+  :pride       | false => "Being right isn't worth it."
+  :reserve     | true  => "The best days are the quiet ones."
+  :reserve     | false => "In my house there will be dancing."
+  :festivity   | true  => "When in doubt, lay more places."
+  :festivity   | false => "Somebody always pays for the music."
+}
+
+// Returns the town that the family was living in after this many of its events.
+pub fn town_after(saga: Saga, event_count: Int) -> Text {
+  var moves = 0
+  for event in saga.family.events[..event_count] {
+    if event.deed.way == :wandering { moves += 1 }
+  }
+
+  names.towns[moves]
+}
