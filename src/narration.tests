@@ -1,5 +1,7 @@
+import ./ways { Way }
 import ./reading {
-  Answers, Turn, and_list, birthdays, expect_reads, moral, town_after, turns, years,
+  Answers, Turn, and_list, birthdays, by_sex, expect_reads, kin, moral, said_of, seemed_to_work,
+  sentence, town_after, turns, years,
 }
 
 test "a life's legacy follows how its choices ended" (seed: Int, is_lucky: Bool) {
@@ -45,7 +47,7 @@ fn watchers(turn: Turn) -> Text? {
   }
 
   for child in children.filter(child => not witnesses.has(child)) {
-    text += " {child_today(saga, child)} is *."
+    text += " {child_today(saga, child)} is ~."
   }
 
   text
@@ -83,5 +85,119 @@ test "a turning point shows its hint, who is watching, and what each choice real
     [first, second] = scene.choices.map(choice => cast.fill(choice.label)) else panic("two choices")
     expected.push("1. {first}{true_note(turn.before, 0)} 2. {second}{true_note(turn.before, 1)}")
     expect_reads(turn.asked, expected + [prompt(2)])
+  }
+}
+
+fn to_you(text: Str) -> Text { sentence(said_of("you", "your", text)) }
+
+table strain_mentions(way: Way) -> Str {
+  :thrift      => "spending it"
+  :daring      => "adding it up"
+  :rootedness  => "a train"
+  :wandering   => "at home"
+  :peacemaking => "didn't say"
+  :pride       => "hands shake"
+  :reserve     => "to sing"
+  :festivity   => "smile"
+}
+
+fn what_the_answer_did(turn: Turn) -> List<Text> {
+  Turn { before, after, .. } = turn
+  match turn.question {
+    :dilemma(_) => {
+      id = before.family.events.size
+      player = before.life().person
+      paid = before.family.people[player].dies.year - after.family.people[player].dies.year
+      var texts: List<Text> = [to_you(after.result_on(id, before.family.today))]
+      if paid > 0 {
+        strain = strain_mentions(after.family.events[id].deed.way)
+        texts.push("You have overcome it, ~{strain}~. It has taken {years(paid)} off your life.")
+      }
+
+      texts
+    }
+    :story(_) => if after.family.tellings.get(before.family.tellings.size) is some(telling) {
+      ["You tell what came of it. {to_you(after.result_on(telling.event, telling.date))}"]
+    } else {
+      ["You say that nothing ever happened to you, ~"]
+    }
+    :heir(_) if after.question is none => []
+    :heir(children) => {
+      heir = after.family.people[children[turn.answer]]
+      [
+        "{heir.name} Marlow, born {in_words(heir.born)} ===".upper_ascii(),
+        lives.scripts[before.lives.size].opening.replace("\n", " "),
+      ]
+    }
+  }
+}
+
+fn what_was_learned(turn: Turn) -> Text? {
+  saga = turn.after
+  lessons = saga.family.lessons[turn.before.family.lessons.size..]
+  first = try lessons.first()
+  expect lessons.all(lesson => lesson.event == first.event and lesson.way == first.way)
+
+  children = and_list(lessons.map(lesson => child_today(turn.before, lesson.child)))
+  verb = if turn.question is :dilemma(_) { "saw" } else { "heard" }
+  verdict = if seemed_to_work(saga, first) {
+    "worked, and will copy it"
+  } else {
+    "hurt, and will rebel"
+  }
+
+  "* {children} {verb} that it {verdict}: {moral(saga, first)}"
+}
+
+// Lists in order all that has happened to the family after a day, as the player would be told it.
+fn chronicle(saga: Saga, since: Date) -> List<(Date, Text)> {
+  people = saga.family.people
+  var entries = List<(Date, Text)>()
+  for id, person in people {
+    if person.dies <= since or person.dies > saga.family.today { continue }
+    age = birthdays(person.born, person.dies)
+    entries.push((person.dies, "Your {kin(saga, saga.life().person, id)} dies, aged {age}."))
+  }
+
+  for id, event in saga.family.events {
+    day = event.deed.outcome.turns else continue
+    entries.push((day, "More came of {saga.tales[id].title}. {to_you(saga.result_on(id, day))}"))
+  }
+
+  if saga.life().marriage is some(marriage) {
+    entries.push((marriage.date, "You marry {people[marriage.spouse].name}."))
+  }
+
+  for child in people.filter(person => person.parent == saga.life().person) {
+    entries.push((child.born, "Your {by_sex(child, "daughter", "son")} {child.name} is born."))
+  }
+
+  var unread = copy saga
+  for news in unread.take_news() {
+    :missed_visit(id, day) = news else continue
+    title = by_sex(people[id], "grandmother", "grandfather")
+    entries.push((day, "The children ~ their {title}'s stories, ~. {people[id].name} spent ~."))
+  }
+
+  entries.filter(entry => since < entry.0 <= saga.family.today).sorted_by(entry => entry.0)
+}
+
+fn the_years_between(turn: Turn) -> Text? {
+  // The memoir's family tree covers the years after the last question.
+  if turn.after.question is none { return none }
+  entries = chronicle(turn.after, turn.before.family.today)
+  if entries.is_empty() { return none }
+  entries.map(entry => "{entry.0.year} {entry.1}").join(" ")
+}
+
+test "an answer is followed by its result, its price, its lessons and all that happened next" (
+  seed: Int,
+  answers: Answers,
+) {
+  for turn in turns(seed, answers) {
+    var expected = what_the_answer_did(turn)
+    if what_was_learned(turn) is some(text) { expected.push(text) }
+    if the_years_between(turn) is some(text) { expected.push(text) }
+    expect_reads(turn.followed, expected)
   }
 }

@@ -1,7 +1,7 @@
 // Helpers for the tests that hold the printed words to the family's record. They work out ages and
 // wording for themselves, so that they can't share a mistake with the code that prints.
 import time { Date }
-import ./family { Lesson }
+import ./family { Lesson, Person, PersonId }
 import ./names
 import ./page { Page }
 import ./saga { Question, Saga }
@@ -18,6 +18,7 @@ pub data Turn {
   asked: List<Text>,  // The question's paragraphs, from its heading to the prompt.
   answer: Int,
   after: Saga,
+  followed: List<Text>,  // What was printed next, up to another question or the memoir.
 }
 
 // Plays a game by typing into a Session, and plays the same answers in a Saga beside it.
@@ -27,11 +28,12 @@ pub fn turns(seed: Int, answers: Answers) -> List<Turn> {
   for drawn in answers {
     question = copy saga.question else break
     before = copy saga
-    asked = copy printed[last_heading(printed)..]
+    asked = copy printed[first_scene(printed)..]
     answer = Int(drawn) % question.answer_count()
     saga.answer(answer)
     printed = paragraphs(session.reply("{answer + 1}"))
-    played.push(Turn { before, question, asked, answer, after: saga })
+    followed = copy printed[..first_scene(printed)]
+    played.push(Turn { before, question, asked, answer, after: saga, followed })
   }
 
   expect session.is_over() and saga.question is none
@@ -50,11 +52,12 @@ fn short_rule(word: Str) -> Text {
   if word.starts_with("---") or word.starts_with("===") { word.first_bytes(3) } else { word }
 }
 
-fn last_heading(printed: [Text]) -> Int {
-  printed.find_last_where(text => text.contains(" --- ")) else panic("a question has a heading")
+fn first_scene(printed: [Text]) -> Int {
+  printed.find_where(text => text.contains(" --- ") or text.contains("A MEMOIR BY"))
+    else panic("every page leads to a question or the memoir")
 }
 
-// Expects exactly these paragraphs, where a * stands for any wording that states no fact.
+// Expects exactly these paragraphs, where a ~ stands for any wording that states no fact.
 pub fn expect_reads(printed: [Text], patterns: [Text]) {
   read = List.filled_by(printed.size, i => {
     if patterns.get(i) is some(pattern) and fits(printed[i], pattern) {
@@ -68,9 +71,9 @@ pub fn expect_reads(printed: [Text], patterns: [Text]) {
 }
 
 fn fits(text: Str, pattern: Str) -> Bool {
-  (fixed, after_star) = pattern.cut('*')
+  (fixed, after_gap) = pattern.cut('~')
   rest = text.strip_prefix(fixed) else return false
-  tail = after_star else return rest.is_empty()
+  tail = after_gap else return rest.is_empty()
   for skipped in 0..=rest.size {
     if fits(rest[skipped..], tail) { return true }
   }
@@ -78,8 +81,8 @@ fn fits(text: Str, pattern: Str) -> Bool {
   false
 }
 
-expect fits("a b c", "a b c") and fits("a b c", "a*c") and fits("a b c", "* b *")
-expect not fits("a b c", "a b") and not fits("a b c", "a*b") and not fits("a b c", "b*")
+expect fits("a b c", "a b c") and fits("a b c", "a~c") and fits("a b c", "~ b ~")
+expect not fits("a b c", "a b") and not fits("a b c", "a~b") and not fits("a b c", "b~")
 
 // Counts birthdays one at a time.
 pub fn birthdays(born: Date, day: Date) -> Int {
@@ -145,3 +148,50 @@ pub fn town_after(saga: Saga, event_count: Int) -> Text {
 
   names.towns[moves]
 }
+
+pub fn by_sex(person: Person, female: Str, male: Str) -> Text {
+  if person.sex == :female { female } else { male }
+}
+
+// Says what someone is to the viewer, as in "great-aunt Olive", by walking up through the parents.
+pub fn kin(saga: Saga, viewer: PersonId, id: PersonId) -> Text {
+  people = saga.family.people
+  person = people[id]
+  var ancestor = viewer
+  for generations in 0..5 {
+    is_spouse = saga.lives.any(life => life.person == ancestor and life.marriage?.spouse == id)
+    if id == ancestor or is_spouse {
+      title = if generations == 0 {
+        by_sex(person, "wife", "husband")
+      } else {
+        ["", "grand", "great-grand", "great-great-grand"][generations - 1]
+          + by_sex(person, "mother", "father")
+      }
+
+      return "{title} {person.name}"
+    }
+
+    // The founder and the founder's sibling both have no parent.
+    if person.parent == people[ancestor].parent {
+      title = if generations == 0 {
+        by_sex(person, "sister", "brother")
+      } else {
+        ["", "great-", "great-great-", "great-great-great-"][generations - 1]
+          + by_sex(person, "aunt", "uncle")
+      }
+
+      return "{title} {person.name}"
+    }
+
+    ancestor = people[ancestor].parent else break
+  }
+
+  panic("only the viewer's own and earlier generations are named")
+}
+
+// Fills in a deed or a result, as it's said of someone.
+pub fn said_of(name: Str, possessive: Str, text: Str) -> Text {
+  text.replace("<you>", name).replace("<your>", possessive)
+}
+
+pub fn sentence(text: Str) -> Text { text[..1].upper_ascii() + text[1..] }
