@@ -201,3 +201,84 @@ test "an answer is followed by its result, its price, its lessons and all that h
     expect_reads(turn.followed, expected)
   }
 }
+
+// Tells the story in a copy of the game, and returns the line that would be true of it.
+fn true_offer(saga: Saga, answer: Int) -> Text {
+  var tried = copy saga
+  tried.answer(answer)
+  lesson = tried.family.lessons[saga.family.lessons.size]
+  deed = to_you("<you> {saga.tales[lesson.event].deed}")
+  verdict = if seemed_to_work(saga, lesson) { "well" } else { "badly" }
+  "{answer + 1}. {saga.family.events[lesson.event].date.year}: {deed}. "
+    + "[It went {verdict}, and would teach {lesson.way.name}]"
+}
+
+test "an evening shows who is listening, and what each story would really teach" (
+  seed: Int,
+  answers: Answers,
+) {
+  for turn in turns(seed, answers) {
+    :story(evening) = turn.question else continue
+    saga = turn.before
+    teller = saga.family.people[evening.teller]
+    listeners = and_list(evening.listeners.map(child => child_today(saga, child)))
+    opening: List<Text> = if evening.teller == saga.life().person {
+      [heading(saga, "After Closing"), "{listeners} has stayed ~"]
+    } else {
+      [
+        heading(saga, "The Chair by the Stove"),
+        "Your {by_sex(teller, "mother", "father")} has come for midwinter, and {listeners} want ~ "
+          + "you are {teller.name} again, and {birthdays(teller.born, saga.family.today)} years old.",
+      ]
+    }
+
+    offers = List.filled_by(5, answer => true_offer(saga, answer)).join(" ")
+    expect_reads(turn.asked, opening + ["{offers} 6. Keep it all to yourself.", prompt(6)])
+  }
+}
+
+// Picks by whether all, some or none of the player's choices about two themes have ended well.
+fn by_fortune(saga: Saga, one: Theme, other: Theme, words: [Str; 3]) -> Text {
+  var has_good = false, has_bad = false
+  for event in saga.family.events.last_items(5) {
+    if event.deed.way.theme != one and event.deed.way.theme != other { continue }
+    if event.deed.outcome.looks_good(saga.family.today) { has_good = true } else { has_bad = true }
+  }
+
+  words[if not has_bad { 0 } else if has_good { 1 } else { 2 }]
+}
+
+// Lists the ways that this child would find easy, each with the price of its opposite.
+fn true_traits(saga: Saga, child: PersonId) -> Text {
+  traits = Way.all.filter_map(way => {
+    :defiance(origin, price) = saga.family.motive_for(child, way.opposite()) else return none
+    "{way.name} ({years(price)}): {moral(saga, origin)}"
+  })
+
+  if traits.is_empty() { "Nothing has stuck." } else { traits.join(" ") }
+}
+
+test "the choice of an heir shows each child's own traits and prices" (
+  seed: Int,
+  answers: Answers,
+) {
+  for turn in turns(seed, answers) {
+    if turn.question is not :heir(_) { continue }
+    saga = turn.before
+    means = by_fortune(saga, :money, :home, ["money in the bank", "just enough", "bills"])
+    warmth = by_fortune(saga, :quarrels, :celebrations, ["glad", "never mentioned", "very loud"])
+    question = if turn.after.question is none { "write it all down" } else { "live next" }
+    var expected: List<Text> = [
+      heading(saga, "The Brown Shoes"),
+      "~{means}~, and ~{warmth}~{question}?",
+    ]
+    for i, id in saga.family.children(saga.life().person) {
+      child = saga.family.people[id]
+      age = birthdays(child.born, saga.family.today)
+      expected.push("{i + 1}. {child.name}, {age} {true_traits(saga, id)}")
+      expect (turn.after.heir() == id) == (turn.answer == i)
+    }
+
+    expect_reads(turn.asked, expected + [prompt(3)])
+  }
+}
