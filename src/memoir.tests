@@ -1,3 +1,5 @@
+import ./reading { day_it_began }
+
 // Plays until the answers run out or the saga is over.
 fn played(seed: Int, answers: [u8]) -> Saga {
   var saga = Saga(seed)
@@ -14,14 +16,6 @@ fn chapter(saga: Saga, theme: Theme) -> List<Text> {
   var page = Page()
   write_chapter(edit page, saga, theme)
   page.lines.join("\n").split_text("\n\n").map(paragraph => paragraph.replace("\n", " "))
-}
-
-// Walks back through the record without using `thread`.
-fn day_it_began(saga: Saga, lesson: Lesson) -> EventId {
-  match saga.family.events[lesson.event].motive {
-    :free => lesson.event
-    :habit(older) | :defiance(older, _) => day_it_began(saga, older)
-  }
 }
 
 test "every trait of every relative is named beside the day it began" (

@@ -1,3 +1,8 @@
+import ./reading {
+  Answers, birthdays, day_it_began, deed_of_kin, expect_reads, moral, seemed_to_work, sentence,
+  turns, years,
+}
+
 fn explanation(saga: Saga) -> Text {
   var page = Page()
   explain(edit page, saga)
@@ -21,5 +26,66 @@ test "whenever a choice has a price, the player can find out where it came from"
     }
 
     saga.answer(0)
+  }
+}
+
+fn true_standing(saga: Saga, theme: Theme) -> Text {
+  player = saga.life().person
+  for event in saga.family.events {
+    :defiance(origin, _) = event.motive else continue
+    if event.deed.actor == player and origin.way.theme == theme {
+      return "you overcame your {origin.way.name} on {in_words(event.date)}."
+    }
+  }
+
+  (one, other) = theme.ways()
+  for (easy, hard) in [(one, other), (other, one)] {
+    price = saga.family.motive_for(player, hard).price()
+    if price > 0 {
+      return "{easy.name} comes easily, and {hard.name} would cost {years(price)}."
+    }
+  }
+
+  "your lessons cancel out."
+}
+
+fn true_recollection(saga: Saga, lesson: Lesson) -> Text {
+  age = birthdays(saga.family.people[lesson.child].born, lesson.date)
+  how = match lesson.source {
+    :witnessed => "there when"
+    :told => "told how"
+  }
+
+  verdict = if seemed_to_work(saga, lesson) { "seemed to work" } else { "hurt" }
+  text = "On {in_words(lesson.date)}, at {age}, you were {how} your "
+    + "{deed_of_kin(saga, lesson.child, lesson.event)}. It {verdict}: {moral(saga, lesson)} "
+    + "(+{lesson.depth} {lesson.way.name})"
+  if saga.family.events[lesson.event].motive is :free { return text }
+
+  first = day_it_began(saga, lesson)
+  "{text} Behind that lies {in_words(saga.family.events[first].date)}, when your "
+    + "{deed_of_kin(saga, lesson.child, first)}."
+}
+
+test "at any question, why gives all of the player's lessons and the day behind each" (
+  seed: Int,
+  answers: Answers,
+) {
+  for turn in turns(seed, answers) {
+    saga = turn.before
+    var expected = List<Text>()
+    for theme in Theme.all {
+      recalled = saga.family.lessons
+        .filter(lesson => lesson.child == saga.life().person and lesson.way.theme == theme)
+        .map(lesson => " * {true_recollection(saga, lesson)}")
+      if recalled.is_empty() { continue }
+      expected.push("{sentence(theme.name)}: {true_standing(saga, theme)}{recalled.join("")}")
+    }
+
+    if expected.is_empty() {
+      expected.push("Nothing from your childhood has a hold on you.")
+    }
+
+    expect_reads(turn.reply("why"), expected + [turn.asked[turn.asked.size - 1]])
   }
 }

@@ -1,7 +1,7 @@
 // Helpers for the tests that hold the printed words to the family's record. They work out ages and
 // wording for themselves, so that they can't share a mistake with the code that prints.
 import time { Date }
-import ./family { Lesson, Person, PersonId }
+import ./family { EventId, Lesson, Person, PersonId }
 import ./names
 import ./page { Page }
 import ./saga { Question, Saga }
@@ -13,6 +13,7 @@ pub type Answers = [u8; 32]
 
 // One question of a game and its answer, both as they were printed and as they were recorded.
 pub data Turn {
+  session: Session,  // This is waiting for the answer.
   before: Saga,
   question: Question,
   asked: List<Text>,  // The question's paragraphs, from its heading to the prompt.
@@ -27,17 +28,24 @@ pub fn turns(seed: Int, answers: Answers) -> List<Turn> {
   var printed = paragraphs(session.open())
   for drawn in answers {
     question = copy saga.question else break
+    waiting = copy session
     before = copy saga
     asked = copy printed[first_scene(printed)..]
     answer = Int(drawn) % question.answer_count()
     saga.answer(answer)
     printed = paragraphs(session.reply("{answer + 1}"))
     followed = copy printed[..first_scene(printed)]
-    played.push(Turn { before, question, asked, answer, after: saga, followed })
+    played.push(Turn { session: waiting, before, question, asked, answer, after: saga, followed })
   }
 
   expect session.is_over() and saga.question is none
   played
+}
+
+// Returns the reply that a player would get by typing this line instead of the answer.
+pub fn Turn.reply(self, line: Str) -> List<Text> {
+  var session = copy @session
+  paragraphs(session.reply(line))
 }
 
 // Returns each paragraph on one line, with single spaces. A rule becomes "---" or "===".
@@ -192,6 +200,22 @@ pub fn kin(saga: Saga, viewer: PersonId, id: PersonId) -> Text {
 // Fills in a deed or a result, as it's said of someone.
 pub fn said_of(name: Str, possessive: Str, text: Str) -> Text {
   text.replace("<you>", name).replace("<your>", possessive)
+}
+
+// Says who did what, as in "grandfather Josef took the barge".
+pub fn deed_of_kin(saga: Saga, viewer: PersonId, event: EventId) -> Text {
+  id = saga.family.events[event].deed.actor
+  actor = saga.family.people[id]
+  deed = said_of(actor.name, by_sex(actor, "her", "his"), saga.tales[event].deed)
+  "{kin(saga, viewer, id)} {deed}"
+}
+
+// Walks back through the record without using `thread`.
+pub fn day_it_began(saga: Saga, lesson: Lesson) -> EventId {
+  match saga.family.events[lesson.event].motive {
+    :free => lesson.event
+    :habit(older) | :defiance(older, _) => day_it_began(saga, older)
+  }
 }
 
 pub fn sentence(text: Str) -> Text { text[..1].upper_ascii() + text[1..] }
