@@ -1,6 +1,7 @@
 // Helpers for the tests that hold the printed words to the family's record. They work out ages and
 // wording for themselves, so that they can't share a mistake with the code that prints.
 import time { Date }
+import ./calendar { in_words }
 import ./family { EventId, Lesson, Person, PersonId }
 import ./names
 import ./page { Page }
@@ -219,3 +220,32 @@ pub fn day_it_began(saga: Saga, lesson: Lesson) -> EventId {
 }
 
 pub fn sentence(text: Str) -> Text { text[..1].upper_ascii() + text[1..] }
+
+// Returns the paragraphs of a family tree that's true today.
+pub fn true_tree(saga: Saga) -> List<Text> {
+  people = saga.family.people
+  entries = people.map(person => tree_entry(person, saga.family.today))
+  var tree: List<Text> = ["{entries[0]} {entries[1]}"]
+  for life in saga.lives {
+    marriage = life.marriage else continue
+    var text =
+      "On {in_words(marriage.date)}, {people[life.person].name} married {entries[marriage.spouse]}"
+    for id, person in people {
+      if person.parent == life.person { text += " - {entries[id]}" }
+    }
+
+    tree.push(text)
+  }
+
+  expect entries.all(entry => tree.any(text => text.contains(entry)))
+  tree
+}
+
+fn tree_entry(person: Person, today: Date) -> Text {
+  born = in_words(person.born)
+  if today < person.dies {
+    return "{person.name} (born {born}, now {birthdays(person.born, today)})"
+  }
+
+  "{person.name} ({born} to {in_words(person.dies)}, aged {birthdays(person.born, person.dies)})"
+}

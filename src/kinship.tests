@@ -1,0 +1,21 @@
+import ./reading { Answers, expect_reads, kin, true_tree, turns }
+
+test "at any question, the tree has everyone, with their age today or at their death" (
+  seed: Int,
+  answers: Answers,
+) {
+  for turn in turns(seed, answers) {
+    prompt = turn.asked[turn.asked.size - 1]
+    expect_reads(turn.reply("family"), true_tree(turn.before) + [prompt])
+  }
+}
+
+test "every title agrees with who is whose parent" (seed: Int, answers: Answers) {
+  for turn in turns(seed, answers) {
+    saga = turn.after
+    for id, person in saga.family.people {
+      if id == saga.heir() or person.parent == saga.heir() { continue }
+      expect relative(saga, saga.generation(), id) == kin(saga, saga.heir(), id)
+    }
+  }
+}
