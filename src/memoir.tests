@@ -1,4 +1,7 @@
-import ./reading { day_it_began }
+import ./reading {
+  Answers, and_list, birthdays, by_sex, day_it_began, deed_of_kin, expect_reads, kin, moral,
+  said_of, seemed_to_work, sentence, town_after, true_tree, turns, years,
+}
 
 // Plays until the answers run out or the saga is over.
 fn played(seed: Int, answers: [u8]) -> Saga {
@@ -61,4 +64,187 @@ test "a saga can end at any question, and has a memoir once something has been h
   var page = Page()
   write(edit page, saga)
   expect page.lines.is_empty() == (saga.lives.size == 1)
+}
+
+// The rest of this file works out from the record what a whole memoir has to say.
+
+fn true_result(saga: Saga, id: EventId, result: Str) -> Text {
+  actor = saga.family.people[saga.family.events[id].deed.actor]
+  sentence(said_of(actor.name, by_sex(actor, "her", "his"), result))
+}
+
+fn true_link(saga: Saga, lesson: Lesson) -> Text {
+  child = saga.family.people[lesson.child]
+  event = saga.family.events[lesson.event]
+  is_mine = lesson.child == saga.heir()
+  name: Text = if is_mine { "I" } else { child.name }
+  pronoun: Text = if is_mine { "I" } else { by_sex(child, "she", "he") }
+  how: Text = match lesson.source {
+    :witnessed => "there when"
+    :told => "told how, back in {event.date.year},"
+  }
+
+  seen = true_result(saga, lesson.event, saga.result_on(lesson.event, lesson.date))
+  verdict = if seemed_to_work(saga, lesson) { "seemed to work" } else { "hurt" }
+  text =
+    "On {in_words(lesson.date)} {name} was {birthdays(child.born, lesson.date)}, and was {how} "
+      + "my {deed_of_kin(saga, saga.heir(), lesson.event)}. {seen} "
+      + "It {verdict}, and {pronoun} drew the moral: {moral(saga, lesson)}"
+
+  day = event.deed.outcome.turns else return text
+  if day <= lesson.date { return text }
+
+  // The narrator can't know of a result that's still to come.
+  expect day <= saga.family.today
+  later = true_result(saga, lesson.event, saga.result_on(lesson.event, day))
+  "{text} It looked different by {day.year}. {later} But the lesson had set."
+}
+
+// Tells a lesson, and then what lay behind it, all the way back to the day it began.
+fn true_thread(saga: Saga, lesson: Lesson, step: Int = 0) -> List<Text> {
+  event = saga.family.events[lesson.event]
+  actor = saga.family.people[event.deed.actor]
+  told = true_link(saga, lesson)
+  match event.motive {
+    :free => [
+      told,
+      "And there the thread ends, for no lesson had a hold on {actor.name} that day. It began in "
+        + "{town_after(saga, lesson.event)}, on {in_words(event.date)}, when "
+        + "{by_sex(actor, "she", "he")} was {birthdays(actor.born, event.date)} and could just as "
+        + "well have done the other thing.{true_heirs(saga, lesson.event)}",
+    ]
+    :habit(older) => {
+      wordings: List<Text> = [
+        "But {actor.name} was only doing what came easily.",
+        "And {actor.name}, too, had been a child once.",
+        "Even {actor.name} had it from somewhere.",
+      ]
+      [told, wordings[step]] + true_thread(saga, older, step + 1)
+    }
+    :defiance(older, price) => {
+      cost = "That choice cost {actor.name} {years(price)} of {by_sex(actor, "her", "his")} life, ~"
+      [told, cost] + true_thread(saga, older, step + 1)
+    }
+  }
+}
+
+// Names each relative who has a trait that began on this day, other than the narrator's children.
+fn true_heirs(saga: Saga, day: EventId) -> Text {
+  theme = saga.family.events[day].deed.way.theme
+  var clauses = List<Text>()
+  for way in [theme.ways().0, theme.ways().1] {
+    var holders = List<Text>()
+    for id, person in saga.family.people {
+      if id == saga.heir() or person.parent == saga.heir() { continue }
+      origin = saga.family.leaning(id, theme)?.origin else continue
+      if origin.way == way and day_it_began(saga, origin) == day {
+        holders.push("my {kin(saga, saga.heir(), id)}")
+      }
+    }
+
+    if not holders.is_empty() { clauses.push("the {way.name} of {and_list(holders)}") }
+  }
+
+  match clauses {
+    [one] => " From that day came {one}."
+    [one, other] => " From that day came {one}; and, the other way, {other}."
+    else => ""
+  }
+}
+
+table habit_mentions(way: Way) -> Str {
+  :thrift      => "my change"
+  :daring      => "a banknote"
+  :rootedness  => "railway stations"
+  :wandering   => "the last box"
+  :peacemaking => "apologize"
+  :pride       => "an argument"
+  :reserve     => "the kitchen"
+  :festivity   => "give a party"
+}
+
+fn true_confession(saga: Saga, way: Way) -> Text {
+  text = "~{habit_mentions(way)}~ Call it {way.name}."
+  for event in saga.family.events {
+    if event.deed.actor == saga.heir() and event.deed.way == way.opposite() {
+      return "{text} I got the better of it on {in_words(event.date)}, ~"
+    }
+  }
+
+  text
+}
+
+fn true_chapter(saga: Saga, theme: Theme) -> List<Text> {
+  own = saga.family.leaning(saga.heir(), theme)?.origin
+  var texts: List<Text> = ["On {sentence(theme.name)} ---"]
+  if own is some(origin) {
+    texts += [true_confession(saga, origin.way)] + true_thread(saga, origin)
+  } else if saga.family.lessons.any(each => each.child == saga.heir() and each.way.theme == theme) {
+    texts.push("I was taught one thing and then its opposite, ~")
+  } else {
+    texts.push("Here I seem to have been let off. ~")
+  }
+
+  var subject = "A thread that isn't mine"
+  for id, event in saga.family.events {
+    if event.deed.way.theme != theme or own.map(origin => day_it_began(saga, origin)) == id {
+      continue
+    }
+
+    heirs = true_heirs(saga, id)
+    if heirs.is_empty() { continue }
+    texts.push(
+      "{subject} began in {town_after(saga, id)}, on {in_words(event.date)}, "
+        + "when my {deed_of_kin(saga, saga.heir(), id)}.{heirs}"
+    )
+    subject = "Another"
+  }
+
+  texts
+}
+
+fn true_memoir(saga: Saga) -> List<Text> {
+  family = saga.family
+  narrator = family.people[saga.heir()]
+  parent_id = narrator.parent else return []
+  var texts: List<Text> = [
+    "IN GRANDFATHER'S SHOES: A MEMOIR BY {narrator.name.upper_ascii()} MARLOW === "
+      + "{town_after(saga, family.events.size)}, {in_words(family.today)}",
+    "I am {birthdays(narrator.born, family.today)}, ~",
+  ]
+
+  texts += true_tree(saga)
+  for theme in Theme.all { texts += true_chapter(saga, theme) }
+
+  parent = family.people[parent_id]
+  fate: Text = if family.today < parent.dies {
+    ", who is {birthdays(parent.born, family.today)}, has read ~"
+  } else {
+    " died in {parent.dies.year}, ~"
+  }
+
+  paid = family.events.sum(event => event.motive.price())
+  cost: Text = if paid == 0 {
+    "Not one of us ever went against ~"
+  } else {
+    "Between us we have paid {years(paid)} of life ~"
+  }
+
+  texts + ["The Shoes ---", "My {kin(saga, saga.heir(), parent_id)}{fate}", cost]
+}
+
+fn the_end(seed: Int) -> Text { "THE END. ~ --seed {seed}." }
+
+test "the closing memoir tells every generation of each thread as it happened, and nothing else" (
+  seed: Int,
+  answers: Answers,
+) {
+  last = turns(seed, answers).pop() else panic("a game has questions")
+  expect_reads(last.reply("{last.answer + 1}"), true_memoir(last.after) + [the_end(seed)])
+}
+
+test "so does the memoir of a player who quits, at any question" (seed: Int, answers: Answers) {
+  for turn in turns(seed, answers) {
+    expect_reads(turn.reply("quit"), true_memoir(turn.before) + [the_end(seed)])
+  }
 }
