@@ -36,3 +36,17 @@ test "the end of the input is the same as quit" with scenarios {
 test "a seed has to be a number" with scenarios {
   with_game(() => { expect run_command("--seed shoe").exit_code == 2 })
 }
+
+test "the example in README.md is what that seed prints" with scenarios {
+  example = [
+    "  1. Swallow it, and ask to be shown.",
+    "     [Easy] \"Give a little, and keep everybody.\"",
+    "  2. Put them back in the window.",
+    "     [Costs 2 years: you'd live to 73, not 75] It goes against what you took",
+    "     from The Silver Watch when you were 13.",
+  ]
+
+  with_game(() => {
+    expect run_command("--seed 3", input: "1\n".repeat(7)).stdout.contains(example.join("\n"))
+  })
+}

@@ -1,3 +1,5 @@
+import ./reading { Answers, by_sex, kin, town_after, turns }
+
 // Plays to the end, giving the same answer to every question.
 fn played_out(seed: Int, answer: Int) -> Saga {
   var saga = Saga(seed)
@@ -302,4 +304,54 @@ test "the memoir is by the child who was picked last, and is written in their li
   saga.answer(answer)
   expect saga.question is none and saga.heir() == children[answer]
   expect saga.family.people[saga.heir()].is_living_adult(saga.family.today)
+}
+
+test "a scene's blanks name the player's own relatives, and the town that they live in" (
+  seed: Int,
+  answers: Answers,
+) {
+  for turn in turns(seed, answers) {
+    :dilemma(Dilemma { scene, cast, .. }) = turn.question else continue
+    saga = turn.before
+    player = saga.life().person
+    relatives = List
+      .filled_by(saga.family.people.size, id => id)
+      .filter(id => id != player and saga.family.people[id].parent != player)
+      .map(id => kin(saga, player, id))
+
+    expect cast.fill("<kin>") is "sister" | "brother"
+      and relatives.has(cast.fill("<kin> <sibling>"))
+    if saga.life().marriage is not none {
+      title = by_sex(saga.family.people[player], "husband", "wife")
+      expect relatives.has(cast.fill("{title} <spouse>"))
+    } else if saga.lives.size > 1 {
+      expect cast.fill("<elder>") is "mother" | "father"
+        and relatives.has(cast.fill("<elder> <parent>"))
+    }
+
+    expect cast.fill("<home>") == town_after(saga, saga.family.events.size)
+    if scene.choices[turn.answer].way == :wandering {
+      expect cast.fill("<away>") == town_after(turn.after, turn.after.family.events.size)
+    }
+  }
+}
+
+test "each life plays its own five scenes, and keeps the words of the choices that were made" (
+  seed: Int,
+  answers: Answers,
+) {
+  played = turns(seed, answers)
+  saga = played[played.size - 1].after
+  for turn in played {
+    :dilemma(Dilemma { scene, cast, .. }) = turn.question else continue
+    tale = saga.tales[turn.before.family.events.size]
+    expect tale.title == scene.title and tale.deed == cast.fill(scene.choices[turn.answer].deed)
+    expect turn.before.family.today.month == scene.month
+  }
+
+  for i, script in lives.scripts {
+    titles = saga.tales[5 * i..5 * i + 5].map(tale => tale.title)
+    expect titles[0] == script.youth.title
+    expect titles[1..].sorted() == script.household.map(scene => scene.title).sorted()
+  }
 }

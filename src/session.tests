@@ -1,7 +1,7 @@
 // These tests read whole games as a player would, and check them from the printed words alone.
 import time { Date }
 import ./page { width }
-import ./reading { birthdays }
+import ./reading { Answers, birthdays, expect_reads, turns }
 
 // Returns what's printed at the start, and then after each answer that was a choice.
 fn pages(seed: Int, answers: [u8]) -> List<Page> {
@@ -105,5 +105,27 @@ test "asking questions doesn't change the story" (seed: Int) {
   while not plain.is_over() {
     for command in ["why", "family", "help", "?"] { _ = curious.reply(command) }
     expect curious.reply("2") == plain.reply("2")
+  }
+}
+
+test "help gives the ages at which children learn, and then the same question" (
+  seed: Int,
+  answers: Answers,
+) {
+  rules: List<Text> = [
+    "~ from 5 to 17 learn ~ most deeply from 7 to 12. ~",
+    "~ costs years of your life~",
+    "why ~ family ~ help ~ quit ~",
+  ]
+
+  for turn in turns(seed, answers) { expect_reads(turn.reply("help"), rules + turn.asked) }
+}
+
+test "a number that isn't on offer is refused, at any question" (seed: Int, answers: Answers) {
+  for turn in turns(seed, answers) {
+    prompt = turn.asked[turn.asked.size - 1]
+    for number in [0, turn.question.answer_count() + 1] {
+      expect turn.reply("{number}") == ["That isn't one of the choices.", prompt]
+    }
   }
 }
