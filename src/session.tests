@@ -1,7 +1,8 @@
 // These tests read whole games as a player would, and check them from the printed words alone.
 import time { Date }
+import ./calendar { in_words }
 import ./page { width }
-import ./reading { Answers, birthdays, expect_reads, turns }
+import ./reading { Answers, birthdays, expect_reads, paragraphs, turns }
 
 // Returns what's printed at the start, and then after each answer that was a choice.
 fn pages(seed: Int, answers: [u8]) -> List<Page> {
@@ -128,4 +129,18 @@ test "a number that isn't on offer is refused, at any question" (seed: Int, answ
       expect turn.reply("{number}") == ["That isn't one of the choices.", prompt]
     }
   }
+}
+
+test "a game opens with its seed, the rules and the founder" (seed: Int) {
+  var session = Session(seed)
+  opening = paragraphs(session.open())
+  help = paragraphs(session.reply("help"))
+  founder = session.saga.family.people[0]
+  introduction: List<Text> = [
+    "{founder.name} Marlow, born {in_words(founder.born)} ===".upper_ascii(),
+    "~ it starts with you.",
+  ]
+
+  title: List<Text> = ["IN GRANDFATHER'S SHOES (family {seed})"]
+  expect_reads(opening, title + help[..3] + introduction + help[3..])
 }
