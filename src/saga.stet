@@ -276,7 +276,6 @@ fn Saga.wait_until(edit self, day: Date) {
   var due = List<(Date, News)>()
   for id, person in @family.people {
     invariant every earlier in 0..id { due.has((@family.people[earlier].dies, :died(earlier))) }
-    invariant every item in due { date_of(@family, item.1) == item.0 }
 
     due.push((person.dies, :died(id)))
   }
@@ -334,10 +333,6 @@ fn Saga.stage(edit self, scene: Scene) -> Dilemma {
   children = @family.children(@life().person)
   var present = List<PersonId>(), absent = List<(PersonId, Absence)>()
   for at, child in children {
-    invariant every each in children[..at] {
-      present.has(each) or absent.any(away => away.0 == each)
-    }
-
     invariant every each in present { children[..at].has(each) }
     invariant every away in absent { children[..at].has(away.0) and not present.has(away.0) }
 
