@@ -23,7 +23,7 @@
 - A lesson's depth is 2 if it was witnessed and 1 if it was told, and 1 more from the ages of 7 to 12.
 - A price is a year for each unit of depth by which the lessons against a choice outweigh those for
   it. Lessons that cancel out leave no trait.
-- A trait's origin is the deepest of the lessons on its side, or the earliest of those if they tie.
+- A trait's origin is the deepest of the lessons on its side, or the earliest if they tie.
 - Once a reluctance is overcome, that theme has no hold on the person for the rest of their life.
 - The day a trait began is found by following its origin back, through choices that obeyed or defied
   an older lesson, to one that did neither. So a trait may have begun as its opposite.

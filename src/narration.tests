@@ -221,6 +221,7 @@ test "an evening shows who is listening, and what each story would really teach"
     :story(evening) = turn.question else continue
     saga = turn.before
     teller = saga.family.people[evening.teller]
+    age = birthdays(teller.born, saga.family.today)
     listeners = and_list(evening.listeners.map(child => child_today(saga, child)))
     opening: List<Text> = if evening.teller == saga.life().person {
       [heading(saga, "After Closing"), "{listeners} has stayed ~"]
@@ -228,7 +229,7 @@ test "an evening shows who is listening, and what each story would really teach"
       [
         heading(saga, "The Chair by the Stove"),
         "Your {by_sex(teller, "mother", "father")} has come for midwinter, and {listeners} want ~ "
-          + "you are {teller.name} again, and {birthdays(teller.born, saga.family.today)} years old.",
+          + "you are {teller.name} again, and {age} years old.",
       ]
     }
 
