@@ -1,6 +1,6 @@
 import ./reading {
   Answers, and_list, birthdays, by_sex, day_it_began, deed_of_kin, expect_reads, kin, moral,
-  said_of, seemed_to_work, sentence, town_after, true_tree, turns, years,
+  paragraphs, said_of, seemed_to_work, sentence, town_after, true_tree, turns, years,
 }
 
 // Plays until the answers run out or the saga is over.
@@ -64,6 +64,23 @@ test "a saga can end at any question, and has a memoir once something has been h
   var page = Page()
   write(edit page, saga)
   expect page.lines.is_empty() == (saga.lives.size == 1)
+}
+
+// Returns the whole memoir on one line.
+fn memoir_of(saga: Saga) -> Text {
+  var page = Page()
+  write(edit page, saga)
+  paragraphs(page).join(" ")
+}
+
+test "a player who quits with children in the house finds their traits in the memoir" {
+  memoir = memoir_of(played(9, [1, 0, 0, 0, 1, 0, 2, 1, 0, 0, 0, 3, 0, 1]))
+  expect memoir.contains("the thrift of my son Leo, my daughter Greta and my son Dennis")
+}
+
+test "so does the founder" {
+  memoir = memoir_of(played(39, [0, 1, 0, 1, 0, 1]))
+  expect memoir.contains("A MEMOIR BY") and memoir.contains("my son Albert")
 }
 
 // The rest of this file works out from the record what a whole memoir has to say.
