@@ -21,26 +21,34 @@ fn chapter(saga: Saga, theme: Theme) -> List<Text> {
   page.lines.join("\n").split_text("\n\n").map(paragraph => paragraph.replace("\n", " "))
 }
 
-test "every trait of every relative is named beside the day it began" (
-  seed: Int,
-  answers: [u8; 40],
-) {
-  saga = played(seed, answers)
-  for theme in Theme.all {
-    paragraphs = chapter(saga, theme)
-    for id, person in saga.family.people {
-      leaning = saga.family.leaning(id, theme) else continue
-      date = in_words(saga.family.events[day_it_began(saga, leaning.origin)].date)
+fn expect_every_trait(saga: Saga, memoir: [Text]) {
+  for id, person in saga.family.people {
+    for theme in Theme.all {
+      origin = saga.family.leaning(id, theme)?.origin else continue
+      date = in_words(saga.family.events[day_it_began(saga, origin)].date)
       about_day =
-        paragraphs.filter(text => text.contains(" began in ") and text.contains(", on {date},"))
+        memoir.filter(text => text.contains(" began in ") and text.contains(", on {date},"))
       expect about_day.size == 1
       if id == saga.heir() {
+        heading = memoir.find("On {sentence(theme.name)} ---") else panic("a theme has a chapter")
         expect about_day[0].starts_with("And there the thread ends")
-        expect paragraphs[1].contains("Call it {leaning.origin.way.name}.")
+        expect memoir[heading + 1].contains("Call it {origin.way.name}.")
       } else {
-        (_, holders) = about_day[0].cut_text("the {leaning.origin.way.name} of ")
+        (_, holders) = about_day[0].cut_text("the {origin.way.name} of ")
         expect holders is some(clause) and clause.cut(';').0.contains(person.name)
       }
+    }
+  }
+}
+
+test "wherever the game ends, everyone's every trait is named beside the day it began" (
+  seed: Int,
+  answers: Answers,
+) {
+  for turn in turns(seed, answers) {
+    expect_every_trait(turn.before, turn.reply("quit"))
+    if turn.after.question is none {
+      expect_every_trait(turn.after, turn.reply("{turn.answer + 1}"))
     }
   }
 }
