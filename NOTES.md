@@ -35,5 +35,5 @@
 - People tell only their own choices. Each player can tell one to one child, and one to all the
   grandchildren if they live until that winter.
 - People live to between 72 and 80, less what they pay.
-- The founder inherits nothing, so quitting in the first life gives no memoir. In a later life, the
-  memoir is by the person being played, and leaves out their own children's traits.
+- On quitting, the memoir is by the person whose life is being played, and includes their children's
+  traits so far. There's no memoir until some child has learned a lesson.

@@ -5,9 +5,13 @@ import ./page { Page }
 import ./saga { Saga }
 
 // Returns what someone is to the heir of a generation, as in "great-aunt Olive". They can't be that
-// heir, or of a later generation.
+// heir, or of a later generation unless they're the heir's child.
 pub fn relative(saga: Saga, generation: Int, id: PersonId) -> Text {
   person = saga.family.people[id]
+  if saga.lives.get(generation) is some(life) and person.parent == life.person {
+    return "{person.sex.child} {person.name}"
+  }
+
   found = saga.lives.find_where(life => life.members().has(id))
 
   // Only the narrator's brothers and sisters belong to no life that was played.
@@ -57,13 +61,14 @@ fn with_dates(saga: Saga, person: Person) -> Text {
 test "each relative has the right title" {
   var saga = Saga(3)
   while saga.question is not none { saga.answer(0) }
-  (founder, brother, wife) = (0, 1, 2)
+  (founder, brother, wife, son) = (0, 1, 2, 3)
   expect relative(saga, 1, founder) == "father Josef"
   expect relative(saga, 2, founder) == "grandfather Josef"
   expect relative(saga, 4, founder) == "great-great-grandfather Josef"
   expect relative(saga, 0, brother) == "brother Gustav"
   expect relative(saga, 1, brother) == "uncle Gustav"
   expect relative(saga, 3, brother) == "great-great-uncle Gustav"
+  expect relative(saga, 0, son) == "son Otto"
   expect relative(saga, 0, wife) == "wife Hedda"
   expect relative(saga, 3, wife) == "great-grandmother Hedda"
 }

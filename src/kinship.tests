@@ -13,8 +13,8 @@ test "at any question, the tree has everyone, with their age today or at their d
 test "every title agrees with who is whose parent" (seed: Int, answers: Answers) {
   for turn in turns(seed, answers) {
     saga = turn.after
-    for id, person in saga.family.people {
-      if id == saga.heir() or person.parent == saga.heir() { continue }
+    for id in 0..saga.family.people.size {
+      if id == saga.heir() { continue }
       expect relative(saga, saga.generation(), id) == kin(saga, saga.heir(), id)
     }
   }

@@ -7,12 +7,13 @@ import ./origins { third_person }
 import ./page { Page, listed }
 import ./saga { Saga }
 import ./sayings
-import ./scenes { capitalized }
+import ./scenes { capitalized, first_person }
 import ./ways { Theme, Way }
 
 pub fn write(edit page: Page, saga: Saga) {
-  // The founder has inherited nothing, so has nothing to trace.
-  if saga.generation() == 0 { return }
+  // The founder has inherited nothing, so has nothing to trace until a child learns something.
+  is_founder = saga.generation() == 0
+  if is_founder and saga.family.lessons.is_empty() { return }
 
   narrator = saga.family.people[saga.heir()]
   today = saga.family.today
@@ -22,9 +23,14 @@ pub fn write(edit page: Page, saga: Saga) {
   )
   page.item("", "{saga.home()}, {in_words(today)}")
   page.paragraph(
-    "I am {narrator.age(today)}, and until lately I thought that my character was my own idea. "
-      + "Then I took the newspaper out of a pair of brown shoes, and began asking questions. "
-      + "These are the people who are to blame."
+    if is_founder {
+      "I am {narrator.age(today)}, and until lately I thought that my choices were my own affair. "
+        + "Then I noticed who had been watching. These are the people concerned."
+    } else {
+      "I am {narrator.age(today)}, and until lately I thought that my character was my own idea. "
+        + "Then I took the newspaper out of a pair of brown shoes, and began asking questions. "
+        + "These are the people who are to blame."
+    }
   )
 
   kinship.write_tree(edit page, saga)
@@ -47,6 +53,8 @@ fn write_chapter(edit page: Page, saga: Saga, theme: Theme) {
     first_day = saga.family.first_day(leaning.origin)
     page.paragraph(beginning(saga, first_day) + heirs_of(saga, others, first_day))
     others.retain(other => saga.family.first_day(other.origin) != first_day)
+  } else if saga.generation() == 0 {
+    page.paragraph("Nobody handed me anything here.")
   } else if saga.family.lessons.any(
     lesson => lesson.child == saga.heir() and lesson.way.theme == theme
   ) {
@@ -55,20 +63,30 @@ fn write_chapter(edit page: Page, saga: Saga, theme: Theme) {
     page.paragraph("Here I seem to have been let off. Whatever there was to see, I missed it.")
   }
 
-  first_days = Set.of(others.map(other => saga.family.first_day(other.origin)))
-  for i, first_day in first_days.keys().sorted() {
-    subject = if i == 0 { "A thread that isn't mine" } else { "Another" }
+  first_days = Set.of(others.map(other => saga.family.first_day(other.origin))).keys().sorted()
+  kinds = first_days.map(first_day => kind_of_thread(saga, first_day))
+  for i, first_day in first_days {
+    subject: Text = if i > 0 and kinds[i] == kinds[i - 1] { "Another" } else { kinds[i] }
     page.paragraph(
       "{subject} {other_beginning(saga, first_day)}" + heirs_of(saga, others, first_day)
     )
   }
 }
 
-// Returns the traits of everyone but the narrator and the narrator's own children, eldest first.
+// Says what the narrator has to do with a thread, other than the one behind their own trait.
+fn kind_of_thread(saga: Saga, first_day: EventId) -> Text {
+  if saga.family.events[first_day].deed.actor == saga.heir() {
+    "A thread of my own making"
+  } else {
+    "A thread that isn't mine"
+  }
+}
+
+// Returns the traits of everyone but the narrator, eldest first.
 fn relatives_traits(saga: Saga, theme: Theme) -> List<Leaning> {
   var traits = List<Leaning>()
-  for id, person in saga.family.people {
-    if id == saga.heir() or person.parent == saga.heir() { continue }
+  for id in 0..saga.family.people.size {
+    if id == saga.heir() { continue }
     if saga.family.leaning(id, theme) is some(leaning) { traits.push(leaning) }
   }
 
@@ -147,8 +165,14 @@ fn beginning(saga: Saga, id: EventId) -> Text {
 }
 
 fn other_beginning(saga: Saga, id: EventId) -> Text {
-  "began in {saga.tales[id].place}, on {in_words(saga.family.events[id].date)}, "
-    + "when my {origins.deed(saga, saga.generation(), id)}."
+  event = saga.family.events[id]
+  deed = if event.deed.actor == saga.heir() {
+    first_person.fill("<you> {saga.tales[id].deed}")
+  } else {
+    "my {origins.deed(saga, saga.generation(), id)}"
+  }
+
+  "began in {saga.tales[id].place}, on {in_words(event.date)}, when {deed}."
 }
 
 // Names the relatives whose traits go back to this day.
@@ -172,17 +196,9 @@ fn heirs_of(saga: Saga, traits: [Leaning], first_day: EventId) -> Text {
 
 fn write_ending(edit page: Page, saga: Saga) {
   page.heading("The Shoes", "-")
-  parent_id: PersonId = saga.lives[saga.generation() - 1].person
-  parent = saga.family.people[parent_id]
-  who = "My {relative(saga, saga.generation(), parent_id)}"
-  page.paragraph(
-    if parent.is_alive(saga.family.today) {
-      "{who}, who is {parent.age(saga.family.today)}, has read these pages, and says "
-        + "that it wasn't like that at all."
-    } else {
-      "{who} died in {parent.dies.year}, before I had thought of the right questions."
-    }
-  )
+  if saga.family.people[saga.heir()].parent is some(parent) {
+    page.paragraph(last_word_on(saga, parent))
+  }
 
   paid = saga.family.events.sum(event => event.motive.price())
   page.paragraph(
@@ -195,4 +211,15 @@ fn write_ending(edit page: Page, saga: Saga) {
         + "walk in them in any direction."
     }
   )
+}
+
+fn last_word_on(saga: Saga, parent_id: PersonId) -> Text {
+  parent = saga.family.people[parent_id]
+  who = "My {relative(saga, saga.generation(), parent_id)}"
+  if parent.is_alive(saga.family.today) {
+    "{who}, who is {parent.age(saga.family.today)}, has read these pages, and says "
+      + "that it wasn't like that at all."
+  } else {
+    "{who} died in {parent.dies.year}, before I had thought of the right questions."
+  }
 }

@@ -71,7 +71,7 @@ test "a saga can end at any question, and has a memoir once something has been h
   saga = played(7, List.filled(each(0..32), u8(1)))
   var page = Page()
   write(edit page, saga)
-  expect page.lines.is_empty() == (saga.lives.size == 1)
+  expect page.lines.is_empty() == (saga.lives.size == 1 and saga.family.lessons.is_empty())
 }
 
 // Returns the whole memoir on one line.
@@ -83,7 +83,13 @@ fn memoir_of(saga: Saga) -> Text {
 
 test "a player who quits with children in the house finds their traits in the memoir" {
   memoir = memoir_of(played(9, [1, 0, 0, 0, 1, 0, 2, 1, 0, 0, 0, 3, 0, 1]))
-  expect memoir.contains("the thrift of my son Leo, my daughter Greta and my son Dennis")
+  expect memoir.contains(
+    "20 February 1922, when I sent the stitching machine back in its crate. "
+      + "From that day came the thrift of my son Leo."
+  )
+
+  // These two were too young for that, and have it from their grandfather's story.
+  expect memoir.contains("the thrift of my daughter Greta and my son Dennis")
 }
 
 test "so does the founder" {
@@ -153,14 +159,14 @@ fn true_thread(saga: Saga, lesson: Lesson, step: Int = 0) -> List<Text> {
   }
 }
 
-// Names each relative who has a trait that began on this day, other than the narrator's children.
+// Names each relative who has a trait that began on this day.
 fn true_heirs(saga: Saga, day: EventId) -> Text {
   theme = saga.family.events[day].deed.way.theme
   var clauses = List<Text>()
   for way in [theme.ways().0, theme.ways().1] {
     var holders = List<Text>()
-    for id, person in saga.family.people {
-      if id == saga.heir() or person.parent == saga.heir() { continue }
+    for id in 0..saga.family.people.size {
+      if id == saga.heir() { continue }
       origin = saga.family.leaning(id, theme)?.origin else continue
       if origin.way == way and day_it_began(saga, origin) == day {
         holders.push("my {kin(saga, saga.heir(), id)}")
@@ -204,13 +210,15 @@ fn true_chapter(saga: Saga, theme: Theme) -> List<Text> {
   var texts: List<Text> = ["On {sentence(theme.name)} ---"]
   if own is some(origin) {
     texts += [true_confession(saga, origin.way)] + true_thread(saga, origin)
+  } else if saga.lives.size == 1 {
+    texts.push("Nobody handed me anything here.")
   } else if saga.family.lessons.any(each => each.child == saga.heir() and each.way.theme == theme) {
     texts.push("I was taught one thing and then its opposite, ~")
   } else {
     texts.push("Here I seem to have been let off. ~")
   }
 
-  var subject = "A thread that isn't mine"
+  var last_kind = ""
   for id, event in saga.family.events {
     if event.deed.way.theme != theme or own.map(origin => day_it_began(saga, origin)) == id {
       continue
@@ -218,11 +226,17 @@ fn true_chapter(saga: Saga, theme: Theme) -> List<Text> {
 
     heirs = true_heirs(saga, id)
     if heirs.is_empty() { continue }
+    (kind, deed): (Text, Text) = if event.deed.actor == saga.heir() {
+      ("A thread of my own making", "I {said_of("I", "my", saga.tales[id].deed)}")
+    } else {
+      ("A thread that isn't mine", "my {deed_of_kin(saga, saga.heir(), id)}")
+    }
+
+    subject: Text = if kind == last_kind { "Another" } else { kind }
     texts.push(
-      "{subject} began in {town_after(saga, id)}, on {in_words(event.date)}, "
-        + "when my {deed_of_kin(saga, saga.heir(), id)}.{heirs}"
+      "{subject} began in {town_after(saga, id)}, on {in_words(event.date)}, when {deed}.{heirs}"
     )
-    subject = "Another"
+    last_kind = kind
   }
 
   texts
@@ -231,21 +245,27 @@ fn true_chapter(saga: Saga, theme: Theme) -> List<Text> {
 fn true_memoir(saga: Saga) -> List<Text> {
   family = saga.family
   narrator = family.people[saga.heir()]
-  parent_id = narrator.parent else return []
+  if narrator.parent is none and family.lessons.is_empty() { return [] }
+  illusion = if narrator.parent is none { "my own affair" } else { "my own idea" }
   var texts: List<Text> = [
     "IN GRANDFATHER'S SHOES: A MEMOIR BY {narrator.name.upper_ascii()} MARLOW === "
       + "{town_after(saga, family.events.size)}, {in_words(family.today)}",
-    "I am {birthdays(narrator.born, family.today)}, ~",
+    "I am {birthdays(narrator.born, family.today)}, ~ {illusion}. ~",
   ]
 
   texts += true_tree(saga)
   for theme in Theme.all { texts += true_chapter(saga, theme) }
 
-  parent = family.people[parent_id]
-  fate: Text = if family.today < parent.dies {
-    ", who is {birthdays(parent.born, family.today)}, has read ~"
-  } else {
-    " died in {parent.dies.year}, ~"
+  texts.push("The Shoes ---")
+  if narrator.parent is some(parent_id) {
+    parent = family.people[parent_id]
+    fate: Text = if family.today < parent.dies {
+      ", who is {birthdays(parent.born, family.today)}, has read ~"
+    } else {
+      " died in {parent.dies.year}, ~"
+    }
+
+    texts.push("My {kin(saga, saga.heir(), parent_id)}{fate}")
   }
 
   paid = family.events.sum(event => event.motive.price())
@@ -255,7 +275,7 @@ fn true_memoir(saga: Saga) -> List<Text> {
     "Between us we have paid {years(paid)} of life ~"
   }
 
-  texts + ["The Shoes ---", "My {kin(saga, saga.heir(), parent_id)}{fate}", cost]
+  texts + [cost]
 }
 
 fn the_end(seed: Int) -> Text { "THE END. ~ --seed {seed}." }

@@ -166,6 +166,8 @@ pub fn by_sex(person: Person, female: Str, male: Str) -> Text {
 pub fn kin(saga: Saga, viewer: PersonId, id: PersonId) -> Text {
   people = saga.family.people
   person = people[id]
+  if person.parent == viewer { return "{by_sex(person, "daughter", "son")} {person.name}" }
+
   var ancestor = viewer
   for generations in 0..5 {
     is_spouse = saga.lives.any(life => life.person == ancestor and life.marriage?.spouse == id)
@@ -195,7 +197,7 @@ pub fn kin(saga: Saga, viewer: PersonId, id: PersonId) -> Text {
     ancestor = people[ancestor].parent else break
   }
 
-  panic("only the viewer's own and earlier generations are named")
+  panic("only the viewer's children, and their own and earlier generations, are named")
 }
 
 // Fills in a deed or a result, as it's said of someone.

@@ -45,6 +45,7 @@ pub fn Cast.fill(self, text: Str) -> Text {
 // How the person who chose is spoken of.
 pub data Voice { name: Text, possessive: Text }
 
+pub const first_person = Voice { name: "I", possessive: "my" }
 pub const second_person = Voice { name: "you", possessive: "your" }
 
 pub fn Voice.fill(self, text: Str) -> Text {
