@@ -97,6 +97,17 @@ test "so does the founder" {
   expect memoir.contains("A MEMOIR BY") and memoir.contains("my son Albert")
 }
 
+test "a narrator doesn't disown a thread that's behind two of the five years of their pride" {
+  saga = played(13, List.filled(14, u8(0)) + [2])
+  about_watch = chapter(saga, :quarrels).filter(text => text.contains(", on 26 September 1892,"))
+  expect about_watch is [text] and not text.contains("isn't mine")
+}
+
+test "a narrator who was there for the flood, aged 2, doesn't say that she missed it" {
+  saga = played(167, [0, 1, 1, 1, 1, 0, 2])
+  expect not chapter(saga, :home).join(" ").contains("I missed it")
+}
+
 // The rest of this file works out from the record what a whole memoir has to say.
 
 fn true_result(saga: Saga, id: EventId, result: Str) -> Text {
