@@ -53,6 +53,32 @@ test "wherever the game ends, everyone's every trait is named beside the day it 
   }
 }
 
+fn expect_no_false_denial(saga: Saga, theme: Theme) {
+  own_beginnings = saga.family.lessons
+    .filter(lesson => lesson.child == saga.heir())
+    .map(lesson => in_words(saga.family.events[day_it_began(saga, lesson)].date))
+  seen = saga.family.events.filter(event => event.deed.witnesses.has(saga.heir()))
+
+  var is_disowned = false
+  for text in chapter(saga, theme) {
+    if not text.starts_with("Another ") { is_disowned = text.contains("isn't mine") }
+    if is_disowned {
+      expect not own_beginnings.any(date => text.contains(", on {date},"))
+    }
+
+    if text.contains("I missed it") { expect seen.all(event => event.deed.way.theme != theme) }
+  }
+}
+
+test "wherever the game ends, the narrator denies nothing that they saw or learned from" (
+  seed: Int,
+  answers: Answers,
+) {
+  for turn in turns(seed, answers) {
+    for theme in Theme.all { expect_no_false_denial(turn.after, theme) }
+  }
+}
+
 test "the memoir tells no deed or result that wasn't played" (seed: Int, answers: [u8; 40]) {
   saga = played(seed, answers)
   for theme in Theme.all {
