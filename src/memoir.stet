@@ -53,14 +53,8 @@ fn write_chapter(edit page: Page, saga: Saga, theme: Theme) {
     first_day = saga.family.first_day(leaning.origin)
     page.paragraph(beginning(saga, first_day) + heirs_of(saga, others, first_day))
     others.retain(other => saga.family.first_day(other.origin) != first_day)
-  } else if saga.generation() == 0 {
-    page.paragraph("Nobody handed me anything here.")
-  } else if saga.family.lessons.any(
-    lesson => lesson.child == saga.heir() and lesson.way.theme == theme
-  ) {
-    page.paragraph("I was taught one thing and then its opposite, and so I can please myself.")
   } else {
-    page.paragraph("Here I seem to have been let off. Whatever there was to see, I missed it.")
+    page.paragraph(why_no_trait(saga, theme))
   }
 
   first_days = Set.of(others.map(other => saga.family.first_day(other.origin))).keys().sorted()
@@ -73,10 +67,32 @@ fn write_chapter(edit page: Page, saga: Saga, theme: Theme) {
   }
 }
 
+fn why_no_trait(saga: Saga, theme: Theme) -> Text {
+  family = saga.family
+  if saga.generation() == 0 {
+    "Nobody handed me anything here."
+  } else if family.lessons.any(
+    lesson => lesson.child == saga.heir() and lesson.way.theme == theme
+  ) {
+    "I was taught one thing and then its opposite, and so I can please myself."
+  } else if family.events.any(
+    event => event.deed.witnesses.has(saga.heir()) and event.deed.way.theme == theme
+  ) {
+    "Here I seem to have been let off. I was there, but too young to understand."
+  } else {
+    "Here I seem to have been let off. Whatever there was to see, I missed it."
+  }
+}
+
 // Says what the narrator has to do with a thread, other than the one behind their own trait.
 fn kind_of_thread(saga: Saga, first_day: EventId) -> Text {
-  if saga.family.events[first_day].deed.actor == saga.heir() {
+  family = saga.family
+  if family.events[first_day].deed.actor == saga.heir() {
     "A thread of my own making"
+  } else if family.lessons.any(
+    lesson => lesson.child == saga.heir() and family.first_day(lesson) == first_day
+  ) {
+    "A thread that has tugged at me too"
   } else {
     "A thread that isn't mine"
   }

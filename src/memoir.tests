@@ -251,8 +251,12 @@ fn true_chapter(saga: Saga, theme: Theme) -> List<Text> {
     texts.push("Nobody handed me anything here.")
   } else if saga.family.lessons.any(each => each.child == saga.heir() and each.way.theme == theme) {
     texts.push("I was taught one thing and then its opposite, ~")
+  } else if saga.family.events.any(
+    each => each.deed.way.theme == theme and each.deed.witnesses.has(saga.heir())
+  ) {
+    texts.push("Here I seem to have been let off. I was there, but too young ~")
   } else {
-    texts.push("Here I seem to have been let off. ~")
+    texts.push("Here I seem to have been let off. ~ I missed it.")
   }
 
   var last_kind = ""
@@ -265,6 +269,10 @@ fn true_chapter(saga: Saga, theme: Theme) -> List<Text> {
     if heirs.is_empty() { continue }
     (kind, deed): (Text, Text) = if event.deed.actor == saga.heir() {
       ("A thread of my own making", "I {said_of("I", "my", saga.tales[id].deed)}")
+    } else if saga.family.lessons.any(
+      each => each.child == saga.heir() and day_it_began(saga, each) == id
+    ) {
+      ("A thread that has tugged at me too", "my {deed_of_kin(saga, saga.heir(), id)}")
     } else {
       ("A thread that isn't mine", "my {deed_of_kin(saga, saga.heir(), id)}")
     }
