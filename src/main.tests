@@ -50,3 +50,25 @@ test "the example in README.md is what that seed prints" with scenarios {
     expect run_command("--seed 3", input: "1\n".repeat(7)).stdout.contains(example.join("\n"))
   })
 }
+
+// Returns what a game prints, on one line. Each digit is an answer.
+fn transcript(seed: Int, answers: Str) -> Text {
+  input = answers.char_list().map(digit => "{digit}\n").join("")
+  run_command("--seed {seed}", input: input).stdout.replace("\n", " ")
+}
+
+test "14 December isn't called the longest night" with scenarios {
+  with_game(() => {
+    printed = transcript(2, "1112231211251122")
+    expect printed.contains("Lantern Night ------------- Saltmarket, 14 December 1945.")
+    expect not printed.contains("longest night")
+  })
+}
+
+test "8 February 1977, a Tuesday, isn't called a Sunday" with scenarios {
+  with_game(() => {
+    printed = transcript(12, "111113122216132122223321")
+    expect printed.contains("8 February 1977") and printed.contains("It was the easiest")
+    expect not printed.contains("easiest Sunday")
+  })
+}
