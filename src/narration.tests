@@ -88,6 +88,42 @@ test "a turning point shows its hint, who is watching, and what each choice real
   }
 }
 
+const weekdays: List<Text> = [
+  "Monday", "Tuesday", "Wednesday", "Thursday", "Friday", "Saturday", "Sunday",
+]
+
+// Each has its month and its day.
+const fixed_days: List<(Text, Int, Int)> = [
+  ("New Year", 1, 1),
+  ("longest day", 6, 21),
+  ("Crispin's Day", 10, 25),
+  ("longest night", 12, 21),
+  ("Christmas", 12, 25),
+]
+
+test "a weekday, month or feast that a scene or its first result names agrees with its date" (
+  seed: Int,
+  answers: Answers,
+) {
+  for turn in turns(seed, answers) {
+    if turn.question is not :dilemma(_) { continue }
+    today = turn.before.family.today
+    text = (turn.asked + [turn.followed[0]]).join(" ")
+    for i, name in weekdays {
+      // "That Sunday" is the one that came next.
+      if text.replace("That {name}", "").contains(name) { expect today.weekday() == i + 1 }
+    }
+
+    for i, name in time.month_names {
+      if text.contains(name) { expect today.month == i + 1 }
+    }
+
+    for (name, month, day) in fixed_days {
+      if text.contains(name) { expect today.month == month and today.day == day }
+    }
+  }
+}
+
 fn to_you(text: Str) -> Text { sentence(said_of("you", "your", text)) }
 
 table strain_mentions(way: Way) -> Str {
