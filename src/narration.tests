@@ -114,8 +114,10 @@ test "a weekday, month or feast that a scene or its first result names agrees wi
       if text.replace("That {name}", "").contains(name) { expect today.weekday() == i + 1 }
     }
 
+    // These are whole words, since a child may be called Maya.
+    words = text.split_in(ascii_set_where(c => not c.is_letter())).list()
     for i, name in time.month_names {
-      if text.contains(name) { expect today.month == i + 1 }
+      if words.has(name) { expect today.month == i + 1 }
     }
 
     for (name, month, day) in fixed_days {

@@ -26,6 +26,7 @@ pub data Choice {
   ends_badly: Fate,
 }
 
+// Its day of the month is drawn, so its text can't say which day of the week or the year it is.
 pub data Scene { title: Text, month: Int, setup: Text, choices: [Choice; 2] }
 
 // The scenes of one generation. Those in `household` can come in any order, and only they may name

@@ -177,7 +177,7 @@ const name_over_door = Scene {
       sign: "You know, though you aren't supposed to, that <sibling> is about to lose the house.",
       ends_well: :plain("""
         <sibling> went out to the garden for a while, came back red-eyed, and did all the washing
-        up. It was the easiest Sunday in years.
+        up. It was the easiest family dinner in years.
         """),
       ends_badly: :turns(
         "There were presents all round, and <sibling> took everyone for a ride in a new car.",

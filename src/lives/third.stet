@@ -213,9 +213,9 @@ const lantern_night = Scene {
   title: "Lantern Night",
   month: 12,
   setup: """
-    It has been a lean year, and on the longest night every house that can afford it keeps its door
-    open and feeds whoever comes. Yours can afford it only just. <spouse> is standing by the switch
-    for the porch light.
+    It has been a lean year, and on Lantern Night every house that can afford it keeps its door open
+    and feeds whoever comes. Yours can afford it only just. <spouse> is standing by the switch for
+    the porch light.
     """,
   choices: [
     Choice {
