@@ -161,6 +161,10 @@ fn Saga.choose(edit self, dilemma: Dilemma, answer: Int) {
     and event.deed.outcome.looks_good(event.deed.outcome.turns else event.date)
       == (answer == dilemma.lucky)
 
+  // Its witnesses can't see a late result yet.
+  claim if @family.events.last()?.deed.outcome.turns is some(turns) { @family.today < turns }
+  claim @family.today == old @family.today and @family.events.last()?.date == @family.today
+
   choice = dilemma.scene.choices[answer]
   ends_well = answer == dilemma.lucky
 
@@ -326,6 +330,12 @@ fn Saga.stage(edit self, scene: Scene) -> Dilemma {
   }
 
   claim every child in result.present { own.has(child) }
+
+  // Nobody is counted twice, which would teach them twice.
+  claim every i in 0..result.present.size {
+    every j in 0..i { result.present[j] != result.present[i] }
+  }
+
   claim if scene.choices[0].way.theme == :home { result.absent.is_empty() }
 
   // No child can fail to notice whether the family moves.
