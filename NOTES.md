@@ -3,9 +3,17 @@
 ## Open questions about the spec
 - **What is the price of overcoming a reluctance?** The spec doesn't say. Here it's years of that
   person's life, because those can always be paid, and the family feels the loss: someone who dies
-  early never tells the grandchildren a story.
+  early never tells the grandchildren a story. But most who pay still live to tell it, and the
+  fourth life has no such evening, so its prices change only what's printed. The alternative is a
+  price that's felt at once, such as worse odds.
+- **Did a trait begin with its deepest lesson, or with its first?** Here it's the deepest. So with
+  `--seed 13` and the answers 111111111112111, a child takes pride from a story in 1925, but the
+  memoir says that it began with a scene in 1927. `why` lists both. Taking the first would credit a
+  strong trait to a faint story.
 - **Does a child who saw a choice think again when it turns out differently?** "The results visible
   then" is read strictly, so no. Only hearing the story afterwards teaches a second lesson.
+- **Should a game be saved?** The spec doesn't say, and it isn't. To resume one, start with its seed
+  and give the same answers.
 
 ## Rules that must always hold
 1. A child learns only from a day that they witnessed or were told about, at an impressionable age.
@@ -24,6 +32,8 @@
 - A price is a year for each unit of depth by which the lessons against a choice outweigh those for
   it. Lessons that cancel out leave no trait.
 - A trait's origin is the deepest of the lessons on its side, or the earliest if they tie.
+- The memoir calls a relative's thread one that "isn't mine" only if none of the narrator's lessons
+  goes back to it.
 - Once a reluctance is overcome, that theme has no hold on the person for the rest of their life.
 - The day a trait began is found by following its origin back, through choices that obeyed or defied
   an older lesson, to one that did neither. So a trait may have begun as its opposite.
