@@ -51,10 +51,10 @@ test "the example in README.md is what that seed prints" with scenarios {
   })
 }
 
-// Returns what a game prints, on one line. Each digit is an answer.
+// Returns what a game prints, on one line with single spaces. Each digit is an answer.
 fn transcript(seed: Int, answers: Str) -> Text {
   input = answers.char_list().map(digit => "{digit}\n").join("")
-  run_command("--seed {seed}", input: input).stdout.replace("\n", " ")
+  run_command("--seed {seed}", input: input).stdout.words().list().join(" ")
 }
 
 test "14 December isn't called the longest night" with scenarios {
@@ -70,5 +70,83 @@ test "8 February 1977, a Tuesday, isn't called a Sunday" with scenarios {
     printed = transcript(12, "111113122216132122223321")
     expect printed.contains("8 February 1977") and printed.contains("It was the easiest")
     expect not printed.contains("easiest Sunday")
+  })
+}
+
+// Returns what's between the first `start` and the next `end`.
+fn between(text: Str, start: Str, end: Str) -> Text {
+  rest = text.cut_text(start).1 else panic("{start} is printed")
+  rest.cut_text(end).0
+}
+
+test "a deeper lesson on the same side leaves a trait's first day alone" with scenarios {
+  with_game(() => {
+    chapter = between(transcript(13, "111111111112111"), "On Quarrels", " On Celebrations")
+    expect chapter.contains("pride. On 15 December 1925 I was 14, and was told how, back in 1892")
+    expect chapter.count("began in") == 1
+    expect chapter.contains("It began in Alderford, on 26 September 1892")
+    expect chapter.ends_with(
+      "From that day came the pride of my mother Ida, my brother Victor and my sister Hazel."
+    )
+    expect not chapter.contains("22 January 1927")
+  })
+}
+
+test "the heirs, the price and the memoir all go by the first of three lessons" with scenarios {
+  with_game(() => {
+    printed = transcript(119, "212114311222253")
+    expect between(printed, "3. Frank, ", "Choose")
+      .contains(`festivity (7 years): "In my house there will be dancing."`)
+    expect between(printed, "1. Walk home", " 2. ").ends_with(
+      "[Costs 7 years: you'd live to 66, not 73] "
+        + "It goes against what you took from The Shoemakers' Supper when you were 9."
+    )
+    expect between(printed, "Call it festivity.", ", when ").ends_with("on 26 October 1895")
+  })
+}
+
+test "a trait begins with the lesson that tips it, not the first on its side" with scenarios {
+  with_game(() => {
+    printed = transcript(1101, "222112112113143")
+    choices = between(printed, "1. Walk home", " Choose")
+    expect choices.contains("[Costs 1 year: ")
+    expect choices.ends_with(
+      "It goes against what you took from The Silver Band when you were 11. "
+        + `2. Run for the steamer. [Easy] "In my house there will be dancing."`
+    )
+    expect printed.contains("Call it festivity. On 6 February 1929 I was 11")
+    expect between(printed, "Call it festivity.", ", when ").ends_with("on 3 July 1925")
+  })
+}
+
+test "a trait that was brought level begins again when it comes back" with scenarios {
+  with_game(() => {
+    printed = transcript(993, "111213222213212")
+    expect between(printed, "2. Victor, ", " 3. ")
+      .contains(`peacemaking (1 year): "Being right isn't worth it."`)
+
+    chapter = between(printed, "On Quarrels", "On Celebrations")
+    expect chapter.contains("Call it peacemaking. On 24 February 1931 I was 14")
+    expect between(chapter, "It began in", ", when ").ends_with("on 18 May 1910")
+
+    tug = between(chapter, "A thread that has tugged at me too began in", "From that day")
+    expect tug.contains(", on 12 September 1896, when ") and tug.contains("the silver watch")
+  })
+}
+
+test "a lesson that's too weak to bring a trait level leaves its first day alone" with scenarios {
+  with_game(() => {
+    chapter = between(transcript(499, "112223312124243"), "On Quarrels", "On Celebrations")
+    expect chapter.contains("Call it pride.")
+    expect between(chapter, "It began in", ", when ").ends_with("on 13 January 1929")
+  })
+}
+
+test "a lesson that takes the balance across begins a new trait" with scenarios {
+  with_game(() => {
+    chapter = between(transcript(19, "111225212124231"), "On Home", "On Quarrels")
+    expect chapter.contains("Call it wandering. On 20 August 1931 I was 16")
+    expect between(chapter, "I was 16", "It began in").contains(" Olive was ")
+    expect between(chapter, "It began in", ", when ").ends_with("on 5 November 1900")
   })
 }
