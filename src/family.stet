@@ -171,6 +171,10 @@ pub type Family {
       and lesson.date <= @today
       and 5 <= @people[lesson.child].age(lesson.date) <= 17
   }
+  // Lessons are kept in the order in which they were learned.
+  claim every i in 0..@lessons.size {
+    every j in 0..i { @lessons[j].date <= @lessons[i].date }
+  }
   // On the day of the lesson, the child either witnessed that event or was told about it.
   claim every lesson in @lessons {
     match lesson.source {
@@ -310,6 +314,26 @@ fn Family.pull(self, person: PersonId, way: Way) -> Int {
     .sum(lesson => lesson.depth)
 }
 
+// Returns how far a person's lessons in favor of a way outweigh those against it.
+spec fn lead(lessons: [Lesson], person: PersonId, way: Way) -> Int {
+  lessons.sum(lesson => if lesson.child != person {
+    0
+  } else if lesson.way == way {
+    lesson.depth
+  } else if lesson.way == way.opposite() {
+    -lesson.depth
+  } else {
+    0
+  })
+}
+
+// Just before this lesson, its child's lessons didn't weigh its way. They have ever since.
+spec fn tipped_for_good(lessons: [Lesson], at: Int) -> Bool {
+  lesson = lessons.get(at) else return false
+  lead(lessons[..at], lesson.child, lesson.way) <= 0
+    and every end in at + 1..=lessons.size { lead(lessons[..end], lesson.child, lesson.way) > 0 }
+}
+
 // Returns the trait that a person's childhood gave them, or none if their lessons cancel out.
 pub fn Family.leaning(self, person: PersonId, theme: Theme) -> Leaning? {
   claim (result is none) == (@pull(person, theme.ways().0) == @pull(person, theme.ways().1))
@@ -320,6 +344,11 @@ pub fn Family.leaning(self, person: PersonId, theme: Theme) -> Leaning? {
       and leaning.strength >= 1
       and leaning.strength
         == @pull(person, leaning.origin.way) - @pull(person, leaning.origin.way.opposite())
+  }
+
+  // They've had it without a break since its origin, and didn't have it just before.
+  claim if result is some(leaning) {
+    any at, lesson in @lessons { lesson == leaning.origin and tipped_for_good(@lessons, at) }
   }
 
   // Its origin is the deepest of the lessons on its side.
@@ -523,6 +552,9 @@ pub fn Family.first_day(self, lesson: Lesson) -> EventId {
 
   claim result < @events.size and @events[result].motive is :free
   claim result == @thread(lesson).last()?.event
+
+  // Nothing is said to have begun after the child had learned it.
+  claim @events[result].date <= lesson.date
 
   thread = @thread(lesson)
   thread[thread.size - 1].event

@@ -1,4 +1,5 @@
 import ./calendar { date }
+import ./reading { true_origin }
 
 const anton = 0
 const ida = 1
@@ -144,6 +145,32 @@ test "a trait's origin is its deepest lesson, and the earliest if there's a tie"
       depth: 3,
     },
     strength: 10,
+  }
+}
+
+// Anton makes a choice about money or a quarrel, and the children see it or are told that same day.
+data Occasion { is_money: Bool, outcome_is_good: Bool, source: Source, months_later: u8 }
+
+test "a trait is traced to the lesson since which it's been held, however the lessons fall" (
+  occasions: List<Occasion>,
+) {
+  var family = household()
+  for occasion in occasions {
+    // Both children are grown up by then, and have nothing more to learn.
+    if family.today.year > 1909 { break }
+    family.wait_until(calendar.months_after(family.today, Int(occasion.months_later) % 24))
+    way: Way = if occasion.is_money { :thrift } else { :pride }
+    outcome = Outcome { began_well: occasion.outcome_is_good }
+    match occasion.source {
+      :witnessed => _ = family.decide(deed_by(anton, way, outcome, [ida, tom]))
+      :told => family.tell(family.decide(deed_by(anton, way, outcome, [])), [ida, tom])
+    }
+
+    for child in [ida, tom] {
+      for theme in Theme.all {
+        expect family.leaning(child, theme)?.origin == true_origin(family.lessons, child, theme)
+      }
+    }
   }
 }
 

@@ -1,6 +1,6 @@
 import ./reading {
   Answers, and_list, birthdays, by_sex, day_it_began, deed_of_kin, expect_reads, kin, moral,
-  paragraphs, said_of, seemed_to_work, sentence, town_after, true_tree, turns, years,
+  paragraphs, said_of, seemed_to_work, sentence, town_after, true_origin, true_tree, turns, years,
 }
 
 // Plays until the answers run out or the saga is over.
@@ -24,7 +24,7 @@ fn chapter(saga: Saga, theme: Theme) -> List<Text> {
 fn expect_every_trait(saga: Saga, memoir: [Text]) {
   for id, person in saga.family.people {
     for theme in Theme.all {
-      origin = saga.family.leaning(id, theme)?.origin else continue
+      origin = true_origin(saga.family.lessons, id, theme) else continue
       date = in_words(saga.family.events[day_it_began(saga, origin)].date)
       about_day =
         memoir.filter(text => text.contains(" began in ") and text.contains(", on {date},"))
@@ -204,7 +204,7 @@ fn true_heirs(saga: Saga, day: EventId) -> Text {
     var holders = List<Text>()
     for id in 0..saga.family.people.size {
       if id == saga.heir() { continue }
-      origin = saga.family.leaning(id, theme)?.origin else continue
+      origin = true_origin(saga.family.lessons, id, theme) else continue
       if origin.way == way and day_it_began(saga, origin) == day {
         holders.push("my {kin(saga, saga.heir(), id)}")
       }
@@ -243,7 +243,7 @@ fn true_confession(saga: Saga, way: Way) -> Text {
 }
 
 fn true_chapter(saga: Saga, theme: Theme) -> List<Text> {
-  own = saga.family.leaning(saga.heir(), theme)?.origin
+  own = true_origin(saga.family.lessons, saga.heir(), theme)
   var texts: List<Text> = ["On {sentence(theme.name)} ---"]
   if own is some(origin) {
     texts += [true_confession(saga, origin.way)] + true_thread(saga, origin)

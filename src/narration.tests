@@ -1,7 +1,7 @@
 import ./ways { Way }
 import ./reading {
   Answers, Turn, and_list, birthdays, by_sex, expect_reads, kin, moral, said_of, seemed_to_work,
-  sentence, town_after, turns, years,
+  sentence, town_after, true_origin, turns, years,
 }
 
 test "a life's legacy follows how its choices ended" (seed: Int, is_lucky: Bool) {
@@ -291,6 +291,7 @@ fn by_fortune(saga: Saga, one: Theme, other: Theme, words: [Str; 3]) -> Text {
 fn true_traits(saga: Saga, child: PersonId) -> Text {
   traits = Way.all.filter_map(way => {
     :defiance(origin, price) = saga.family.motive_for(child, way.opposite()) else return none
+    expect origin == true_origin(saga.family.lessons, child, way.theme)
     "{way.name} ({years(price)}): {moral(saga, origin)}"
   })
 

@@ -7,7 +7,7 @@ import ./names
 import ./page { Page }
 import ./saga { Question, Saga }
 import ./session { Session }
-import ./ways { Way }
+import ./ways { Theme, Way }
 
 // There are enough of these for a whole game. Each is taken modulo the number of choices.
 pub type Answers = [u8; 32]
@@ -211,6 +211,25 @@ pub fn deed_of_kin(saga: Saga, viewer: PersonId, event: EventId) -> Text {
   actor = saga.family.people[id]
   deed = said_of(actor.name, by_sex(actor, "her", "his"), saga.tales[event].deed)
   "{kin(saga, viewer, id)} {deed}"
+}
+
+// Returns the lesson since which a person has had their trait, or none if they haven't one. It
+// forgets their lessons one at a time, from the latest, until the trait is gone.
+pub fn true_origin(all_lessons: [Lesson], person: PersonId, theme: Theme) -> Lesson? {
+  var lessons = all_lessons.filter(lesson => lesson.child == person and lesson.way.theme == theme)
+  way = try heavier_way(lessons)
+  while lessons.pop() is some(latest) {
+    if heavier_way(lessons) != way { return latest }
+  }
+
+  panic("nobody is born with a trait")
+}
+
+fn heavier_way(lessons: [Lesson]) -> Way? {
+  total = lessons.sum(lesson => lesson.depth)
+  Way.all.first_where(
+    way => 2 * lessons.filter(lesson => lesson.way == way).sum(lesson => lesson.depth) > total
+  )
 }
 
 // Walks back through the record without using `thread`.

@@ -1,4 +1,4 @@
-import ./reading { Answers, by_sex, kin, town_after, turns }
+import ./reading { Answers, by_sex, kin, town_after, true_origin, turns }
 
 // Plays to the end, giving the same answer to every question.
 fn played_out(seed: Int, answer: Int) -> Saga {
@@ -71,6 +71,18 @@ test "the last answer of an evening tells nothing, and the others teach every li
     expected: List<PersonId> = if answer == 5 { [] } else { copy evening.listeners }
     saga.answer(answer)
     expect saga.family.lessons[known..].map(lesson => lesson.child) == expected
+  }
+}
+
+// The notes on choices, `why` and the memoir's earlier generations are all held to these motives.
+test "each habit or defiance is put down to the lesson that began the chooser's trait" (
+  seed: Int,
+  answers: Answers,
+) {
+  family = (turns(seed, answers).pop() else panic("a game has questions")).after.family
+  for event in family.events {
+    origin = event.motive.origin() else continue
+    expect origin == true_origin(family.lessons, event.deed.actor, event.deed.way.theme)
   }
 }
 
