@@ -6,10 +6,6 @@
   early never tells the grandchildren a story. But most who pay still live to tell it, and the
   fourth life has no such evening, so its prices change only what's printed. The alternative is a
   price that's felt at once, such as worse odds.
-- **Did a trait begin with its deepest lesson, or with its first?** Here it's the deepest. So with
-  `--seed 13` and the answers 111111111112111, a child takes pride from a story in 1925, but the
-  memoir says that it began with a scene in 1927. `why` lists both. Taking the first would credit a
-  strong trait to a faint story.
 - **Does a child who saw a choice think again when it turns out differently?** "The results visible
   then" is read strictly, so no. Only hearing the story afterwards teaches a second lesson.
 - **Should a game be saved?** The spec doesn't say, and it isn't. To resume one, start with its seed
@@ -26,12 +22,18 @@
    before they're born or after they've died.
 6. The memoir follows every family trait back to the day it began, and tells only what happened in
    my game.
+7. From the lesson that a trait is traced to until now, its owner's lessons have weighed that way
+   without a break, and just before that lesson they didn't.
+8. The list of heirs, the choices, `why` and the memoir agree on where a trait came from.
 
 ## Other rules
 - A lesson's depth is 2 if it was witnessed and 1 if it was told, and 1 more from the ages of 7 to 12.
 - A price is a year for each unit of depth by which the lessons against a choice outweigh those for
   it. Lessons that cancel out leave no trait.
-- A trait's origin is the deepest of the lessons on its side, or the earliest if they tie.
+- A trait's origin is the lesson that last tipped the balance to its side, from level or from the
+  other side. A later lesson on that side leaves the origin alone, however deep it is, and so does an
+  opposing one that's too weak to bring the balance level. A trait that has ended and comes back
+  begins with the lesson that brought it back.
 - The memoir calls a relative's thread one that "isn't mine" only if none of the narrator's lessons
   goes back to it.
 - Once a reluctance is overcome, that theme has no hold on the person for the rest of their life.

@@ -124,8 +124,8 @@ pub fn Deed.teaches(self, day: Date) -> Way {
   if @outcome.looks_good(day) { @way } else { @way.opposite() }
 }
 
-// A family trait in one person. `origin` is the deepest of the lessons that pull its way, and
-// `strength` is how far those outweigh the ones that pull against it.
+// A family trait in one person. `origin` is the lesson that last tipped the balance its way, and
+// `strength` is how far the lessons that pull that way outweigh the ones that pull against it.
 pub data Leaning { origin: Lesson, strength: Int }
 
 fn are_alive(people: [Person], ids: [PersonId], day: Date) -> Bool {
@@ -301,30 +301,13 @@ pub fn Family.choices_of(self, person: PersonId) -> List<EventId> {
 }
 
 // Returns the total depth of a person's lessons in favor of a way.
-fn Family.pull(self, person: PersonId, way: Way) -> Int {
-  // The claims about traits and prices rest on this, so it's stated apart from the code.
-  claim result == @lessons.sum(lesson => if lesson.child == person and lesson.way == way {
-    lesson.depth
-  } else {
-    0
-  })
-
-  @lessons
-    .filter(lesson => lesson.child == person and lesson.way == way)
-    .sum(lesson => lesson.depth)
+spec fn pull(lessons: [Lesson], person: PersonId, way: Way) -> Int {
+  lessons.sum(lesson => if lesson.child == person and lesson.way == way { lesson.depth } else { 0 })
 }
 
-// Returns how far a person's lessons in favor of a way outweigh those against it.
+// Returns how far those outweigh the lessons against it.
 spec fn lead(lessons: [Lesson], person: PersonId, way: Way) -> Int {
-  lessons.sum(lesson => if lesson.child != person {
-    0
-  } else if lesson.way == way {
-    lesson.depth
-  } else if lesson.way == way.opposite() {
-    -lesson.depth
-  } else {
-    0
-  })
+  pull(lessons, person, way) - pull(lessons, person, way.opposite())
 }
 
 // Just before this lesson, its child's lessons didn't weigh its way. They have ever since.
@@ -334,16 +317,29 @@ spec fn tipped_for_good(lessons: [Lesson], at: Int) -> Bool {
     and every end in at + 1..=lessons.size { lead(lessons[..end], lesson.child, lesson.way) > 0 }
 }
 
+// Returns what becomes of a trait, or the lack of one, after another lesson on its theme.
+fn after_lesson(held: Leaning?, lesson: Lesson) -> Leaning? {
+  Leaning { origin, strength } = held else return Leaning { origin: lesson, strength: lesson.depth }
+  if lesson.way == origin.way {
+    Leaning { origin, strength: strength + lesson.depth }
+  } else if lesson.depth < strength {
+    Leaning { origin, strength: strength - lesson.depth }
+  } else if lesson.depth > strength {
+    Leaning { origin: lesson, strength: lesson.depth - strength }
+  } else {
+    none
+  }
+}
+
 // Returns the trait that a person's childhood gave them, or none if their lessons cancel out.
 pub fn Family.leaning(self, person: PersonId, theme: Theme) -> Leaning? {
-  claim (result is none) == (@pull(person, theme.ways().0) == @pull(person, theme.ways().1))
+  claim (result is none) == (lead(@lessons, person, theme.ways().0) == 0)
   claim if result is some(leaning) {
     @lessons.has(leaning.origin)
       and leaning.origin.child == person
       and leaning.origin.way.theme == theme
       and leaning.strength >= 1
-      and leaning.strength
-        == @pull(person, leaning.origin.way) - @pull(person, leaning.origin.way.opposite())
+      and leaning.strength == lead(@lessons, person, leaning.origin.way)
   }
 
   // They've had it without a break since its origin, and didn't have it just before.
@@ -351,21 +347,33 @@ pub fn Family.leaning(self, person: PersonId, theme: Theme) -> Leaning? {
     any at, lesson in @lessons { lesson == leaning.origin and tipped_for_good(@lessons, at) }
   }
 
-  // Its origin is the deepest of the lessons on its side.
-  claim if result is some(leaning) {
-    every lesson in @lessons {
-      if lesson.child == person and lesson.way == leaning.origin.way {
-        lesson.depth <= leaning.origin.depth
-      }
+  var held: Leaning? = none
+  spec var since = 0  // The position of its origin.
+  for at, lesson in @lessons {
+    invariant if held is none { lead(@lessons[..at], person, theme.ways().0) == 0 }
+    invariant if held is some(Leaning { origin, strength }) {
+      0 <= since < at
+        and @lessons[since] == origin
+        and origin.child == person
+        and origin.way.theme == theme
+        and strength >= 1
+        and strength == lead(@lessons[..at], person, origin.way)
     }
+
+    invariant if held is some(Leaning { origin, .. }) {
+      lead(@lessons[..since], person, origin.way) <= 0
+        and every end in since + 1..=at { lead(@lessons[..end], person, origin.way) > 0 }
+    }
+
+    if lesson.child != person or lesson.way.theme != theme { continue }
+    spec way_before = held?.origin.way
+    held = after_lesson(held, lesson)
+    spec since = if held?.origin.way == way_before { since } else { at }
   }
 
-  (one, other) = theme.ways()
-  balance = @pull(person, one) - @pull(person, other)
-  if balance == 0 { return none }
-  way = if balance > 0 { one } else { other }
-  in_favor = @lessons.filter(lesson => lesson.child == person and lesson.way == way)
-  Leaning { origin: try in_favor.max_by(lesson => lesson.depth), strength: balance.abs() }
+  prove if held is not none { tipped_for_good(@lessons, since) }
+
+  held
 }
 
 pub fn Family.leanings(self, person: PersonId) -> List<Leaning> {
@@ -399,7 +407,7 @@ pub fn Family.motive_for(self, person: PersonId, way: Way) -> Motive {
   // it before. It's a year for each unit of the difference.
   claim result.price()
     == if @overcoming(person, way.theme) is none {
-      max(@pull(person, way.opposite()) - @pull(person, way), 0)
+      max(lead(@lessons, person, way.opposite()), 0)
     } else {
       0
     }

@@ -128,7 +128,7 @@ test "lessons that disagree weaken each other, and can cancel out" {
   expect family.leaning(ida, :money) is none
 }
 
-test "a trait's origin is its deepest lesson, and the earliest if there's a tie" {
+test "later lessons on a trait's side strengthen it, and leave its origin alone" {
   var family = household()
   for age in [5, 8, 11, 14] {
     family.wait_until(date(1891 + age, 7, 1))
@@ -138,11 +138,11 @@ test "a trait's origin is its deepest lesson, and the earliest if there's a tie"
   expect family.leaning(tom, :quarrels) == Leaning {
     origin: Lesson {
       child: tom,
-      event: 1,
-      date: date(1899, 7, 1),
+      event: 0,
+      date: date(1896, 7, 1),
       source: :witnessed,
       way: :pride,
-      depth: 3,
+      depth: 2,
     },
     strength: 10,
   }
