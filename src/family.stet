@@ -371,8 +371,6 @@ pub fn Family.leaning(self, person: PersonId, theme: Theme) -> Leaning? {
     spec since = if held?.origin.way == way_before { since } else { at }
   }
 
-  prove if held is not none { tipped_for_good(@lessons, since) }
-
   held
 }
 
