@@ -51,9 +51,10 @@ test "the example in README.md is what that seed prints" with scenarios {
   })
 }
 
-// Returns what a game prints, on one line with single spaces. Each digit is an answer.
-fn transcript(seed: Int, answers: Str) -> Text {
-  input = answers.char_list().map(digit => "{digit}\n").join("")
+// Returns what a game prints, on one line with single spaces. Each digit is an answer, and `then`
+// is typed after them.
+fn transcript(seed: Int, answers: Str, then: Str = "") -> Text {
+  input = answers.char_list().map(digit => "{digit}\n").join("") + then
   run_command("--seed {seed}", input: input).stdout.words().list().join(" ")
 }
 
@@ -148,5 +149,30 @@ test "a lesson that takes the balance across begins a new trait" with scenarios 
     expect chapter.contains("Call it wandering. On 20 August 1931 I was 16")
     expect between(chapter, "I was 16", "It began in").contains(" Olive was ")
     expect between(chapter, "It began in", ", when ").ends_with("on 5 November 1900")
+  })
+}
+
+test "on the grandparent's evening, why says whose childhood it's about" with scenarios {
+  with_game(() => {
+    printed = transcript(3, "11111111111", then: "why\nquit\n")
+    evening = between(printed, "For this one evening you are Josef again", " MARLOW")
+    expect evening.contains(
+      "or quit. This is Otto's childhood, not Josef's. "
+        + "Money: daring comes easily, and thrift would cost 2 years."
+    )
+    expect evening.ends_with(
+      "(+3 festivity) Choose 1-6, or type why, family, help or quit. "
+        + "IN GRANDFATHER'S SHOES: A MEMOIR BY OTTO"
+    )
+  })
+}
+
+test "once that evening is over, why doesn't" with scenarios {
+  (answers, title) =
+    each(("111111111111", "The Stitching Machine"), ("1111111111111", "After Closing"))
+  with_game(() => {
+    printed = transcript(3, answers, then: "why\n")
+    expect between(printed, "you are Josef again", "Money: ").contains("{title} ---")
+    expect printed.contains("or quit. Money: ") and not printed.contains("childhood, not")
   })
 }
