@@ -167,6 +167,15 @@ test "on the grandparent's evening, why says whose childhood it's about" with sc
   })
 }
 
+test "it says so even if there are no lessons to list" with scenarios {
+  with_game(() => {
+    expect transcript(22, "11111631111", then: "why\n").contains(
+      "or quit. This is Otto's childhood, not Anton's. "
+        + "Nothing from your childhood has a hold on you. Choose 1-6"
+    )
+  })
+}
+
 test "once that evening is over, why doesn't" with scenarios {
   (answers, title) =
     each(("111111111111", "The Stitching Machine"), ("1111111111111", "After Closing"))

@@ -1,6 +1,6 @@
 import ./reading {
-  Answers, birthdays, day_it_began, deed_of_kin, expect_reads, moral, seemed_to_work, sentence,
-  turns, years,
+  Answers, Turn, birthdays, day_it_began, deed_of_kin, expect_reads, moral, seemed_to_work,
+  sentence, turns, years,
 }
 
 fn explanation(saga: Saga) -> Text {
@@ -67,6 +67,14 @@ fn true_recollection(saga: Saga, lesson: Lesson) -> Text {
     + "{deed_of_kin(saga, lesson.child, first)}."
 }
 
+// Wherever a question has told the player that they're someone else, "you" needs explaining.
+fn true_reminder(turn: Turn) -> Text? {
+  people = turn.before.family.people
+  other =
+    try people.first_where(person => turn.asked.any(text => text.contains("you are {person.name}")))
+  "This is {people[turn.before.life().person].name}'s childhood, not {other.name}'s."
+}
+
 test "at any question, why gives all of the player's lessons and the day behind each" (
   seed: Int,
   answers: Answers,
@@ -86,6 +94,7 @@ test "at any question, why gives all of the player's lessons and the day behind 
       expected.push("Nothing from your childhood has a hold on you.")
     }
 
+    if true_reminder(turn) is some(text) { expected.insert(0, text) }
     expect_reads(turn.reply("why"), expected + [turn.asked[turn.asked.size - 1]])
   }
 }
