@@ -46,6 +46,8 @@
 - A child misses one scene in four, but never one about moving house.
 - People tell only their own choices. Each player can tell one to one child, and one to all the
   grandchildren if they live until that winter.
+- On the grandparent's evening, `why` is still about the person whose life is being played. On that
+  evening alone it begins by saying so: "This is Otto's childhood, not Josef's."
 - People live to between 72 and 80, less what they pay.
 - On quitting, the memoir is by the person whose life is being played, and includes their children's
   traits so far. There's no memoir until some child has learned a lesson.

@@ -10,6 +10,15 @@ import ./ways { Theme }
 
 pub fn explain(edit page: Page, saga: Saga) {
   player = saga.life().person
+
+  // On the grandparent's evening, the question has just called the storyteller "you".
+  if saga.question is some(:story(evening)) and evening.teller != player {
+    people = saga.family.people
+    page.paragraph(
+      "This is {people[player].name}'s childhood, not {people[evening.teller].name}'s."
+    )
+  }
+
   lessons = saga.family.lessons.filter(lesson => lesson.child == player)
   if lessons.is_empty() {
     page.paragraph("Nothing from your childhood has a hold on you.")
