@@ -1,15 +1,7 @@
 # Notes
 
 ## Open questions about the spec
-- **What is the price of overcoming a reluctance?** The spec doesn't say. Here it's years of that
-  person's life, because those can always be paid, and the family feels the loss: someone who dies
-  early never tells the grandchildren a story. But most who pay still live to tell it, and the
-  fourth life has no such evening, so its prices change only what's printed. The alternative is a
-  price that's felt at once, such as worse odds.
-- **Does a child who saw a choice think again when it turns out differently?** "The results visible
-  then" is read strictly, so no. Only hearing the story afterwards teaches a second lesson.
-- **Should a game be saved?** The spec doesn't say, and it isn't. To resume one, start with its seed
-  and give the same answers.
+None.
 
 ## Rules that must always hold
 1. A child learns only from a day that they witnessed or were told about, at an impressionable age.
@@ -28,11 +20,13 @@
 
 ## Other rules
 - A lesson's depth is 2 if it was witnessed and 1 if it was told, and 1 more from the ages of 7 to 12.
-- A price is a year for each unit of depth by which the lessons against a choice outweigh those for
-  it. Lessons that cancel out leave no trait.
+- A witness doesn't think again when a late result comes. Only being told the story teaches a
+  second lesson.
+- The price of overcoming a reluctance is years of life: a year for each unit of depth by which the
+  lessons against a choice outweigh those for it. Lessons that cancel out leave no trait.
 - A trait's origin is the lesson that last tipped the balance to its side, from level or from the
-  other side. A later lesson on that side leaves the origin alone, however deep it is, and so does an
-  opposing one that's too weak to bring the balance level. A trait that has ended and comes back
+  other side. A later lesson on that side leaves the origin alone, however deep it is, and so does
+  an opposing one that's too weak to bring the balance level. A trait that has ended and comes back
   begins with the lesson that brought it back.
 - The memoir calls a relative's thread one that "isn't mine" only if none of the narrator's lessons
   goes back to it.
@@ -51,3 +45,4 @@
 - People live to between 72 and 80, less what they pay.
 - On quitting, the memoir is by the person whose life is being played, and includes their children's
   traits so far. There's no memoir until some child has learned a lesson.
+- A game isn't saved. To resume one, start with its seed and give the same answers.
