@@ -17,6 +17,11 @@ None.
 7. From the lesson that a trait is traced to until now, its owner's lessons have weighed that way
    without a break, and just before that lesson they didn't.
 8. The list of heirs, the choices, `why` and the memoir agree on where a trait came from.
+9. A brother or sister acts once on each trait of their own, never against it, and tells only what
+   they have already done.
+10. A life has one visit at most, and nobody visits while we're not speaking.
+11. Without `invite`, a seed and its answers give the same people, dates, luck, lessons, prices and
+    memoir as they did before brothers and sisters made choices.
 
 ## Other rules
 - A lesson's depth is 2 if it was witnessed and 1 if it was told, and 1 more from the ages of 7 to 12.
@@ -39,10 +44,44 @@ None.
   in five.
 - A child misses one scene in four, but never one about moving house.
 - People tell only their own choices. Each player can tell one to one child, and one to all the
-  grandchildren if they live until that winter.
+  grandchildren if they live until that winter. A brother or sister tells one only when invited.
 - On the grandparent's evening, `why` is still about the person whose life is being played. On that
   evening alone it begins by saying so: "This is Otto's childhood, not Josef's."
 - People live to between 72 and 80, less what they pay.
 - On quitting, the memoir is by the person whose life is being played, and includes their children's
   traits so far. There's no memoir until some child has learned a lesson.
 - A game isn't saved. To resume one, start with its seed and give the same answers.
+
+### Brothers and sisters
+- Each brother and sister of the person being played makes one choice for each trait that they hold,
+  on a birthday: money at 24, home at 26, quarrels at 28 and celebrations at 30. They follow the
+  trait and pay nothing, and no child is watching.
+- It goes well or badly at even odds, from the seed, and has no late result. It never moves my family
+  or counts among my fortunes.
+- It's reported in date order among the births and deaths, with its year, who made it, the deed, the
+  result and a tag such as `[rootedness, from The High Water]`. On the day of a scene, a wedding or
+  a birth, it comes first.
+- Each is a sentence or two that suits its period, and no deed comes twice in a game.
+
+### `invite`
+- It works once in each life, at my own turning points, After Closing and The Brown Shoes, if I have
+  a child of 5 to 17 and there's a story to tell. Only then does the prompt offer it. Otherwise it
+  says why not, and changes nothing.
+- It opens A Place at the Table, on the same date, which names my children with their ages and lists
+  my brothers' and sisters' choices so far, oldest first. "Not today." uses nothing up.
+- All my children hear the story, even one who misses the scene, and learn as from any told story.
+  Then the waiting question is asked again, brought up to date. A visit changes no luck.
+- `why` and the memoir follow a thread through an aunt or uncle as through a parent. A tag that would
+  name the scene says "Walter's story".
+- A narrator who learned nothing about a theme, but saw or heard something about it, says that they
+  were too young. If that was only from the age of 18, they say that they were too old.
+
+### Estrangement
+- From the second life on, if I take the proud way with a brother or sister and it goes badly, I'm
+  told that we're no longer speaking.
+- Their stories are still listed, marked, and with a price if peacemaking goes against a reluctance
+  of mine. Picking one makes it up, before the story is told. There's no other way to make it up, so
+  a quarrel after the life's visit lasts.
+- Making it up is a choice of my own for peacemaking, like any other. It costs the price shown, always
+  goes well, and is witnessed by all my children. It counts among my fortunes, I can tell it later,
+  and a thread can pass through it or begin with it. Its scene is A Place at the Table.
