@@ -1,4 +1,7 @@
 // These tests read whole games as a player would, and check them from the printed words alone.
+import codec
+import random
+import sha256
 import time { Date }
 import ./calendar { in_words }
 import ./page { width }
@@ -143,4 +146,32 @@ test "a game opens with its seed, the rules and the founder" (seed: Int) {
 
   title: List<Text> = ["IN GRANDFATHER'S SHOES (family {seed})"]
   expect_reads(opening, title + help[..3] + introduction + help[3..])
+}
+
+// Returns all of a game that has to stay as it was before brothers and sisters made choices.
+fn what_has_to_stay(seed: Int) -> Text {
+  var rng = random.new(seed), numbers = [u8(0); 32]
+  for edit number in numbers { number = u8(rng.below(256)) }
+
+  var texts = List<Text>()
+  for turn in turns(seed, numbers) {
+    // The question has its date, hint and prices, and the memoir has everyone's dates.
+    texts += turn.asked[..turn.asked.size - 1] + turn.reply("quit")
+    for lesson in turn.after.family.lessons[turn.before.family.lessons.size..] {
+      texts.push("{lesson.child} {lesson.way.name} {lesson.depth}")
+    }
+
+    for person in turn.after.family.people { texts.push(in_words(person.dies)) }
+    if turn.question is :dilemma(_) { texts.push(turn.followed[0]) }
+    if turn.after.question is none { texts += turn.reply("{turn.answer + 1}") }
+  }
+
+  texts.join("\n")
+}
+
+// The digest was taken before that change. Rewording a scene or the memoir changes it too.
+test "without invite, forty games have the people, luck, lessons, prices and memoirs they had" {
+  games = List.filled_by(40, seed => what_has_to_stay(seed)).join("\n")
+  expect codec.hex(sha256.sha256(games))
+    == "bdadf32ea4b0c63a0c2ea0d8348584e95fdd075c16ce5ebc33fa819c2802b691"
 }
