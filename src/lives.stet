@@ -3,6 +3,7 @@ import ./lives/fourth
 import ./lives/second
 import ./lives/third
 import ./scenes { Script }
+import ./ways { Way }
 
 // One for each generation, from the founder on.
 pub const scripts: List<Script> = [first.script, second.script, third.script, fourth.script]
@@ -13,4 +14,19 @@ test "every life meets each theme with children in the house, and may choose eit
   for scene in [script.youth] + script.household.map(scene => scene) {
     expect scene.choices[1].way == scene.choices[0].way.opposite()
   }
+}
+
+test "there's an anecdote of each way for each of two siblings" {
+  way = each(Way.all)
+  expect second.script.anecdotes.count(anecdote => anecdote.way == way) == 2
+}
+
+test "no anecdote repeats another, and each is a deed and one sentence of its result" {
+  anecdotes = scripts.flat_map(script => script.anecdotes)
+  results = anecdotes.flat_map(anecdote => [anecdote.went_well, anecdote.went_badly])
+  deeds = anecdotes.map(anecdote => anecdote.deed)
+  expect Set.of(deeds + results).size == 3 * anecdotes.size
+  expect deeds.all(deed => not deed.contains("."))
+  expect results.all(result => result.count(".") == 1 and result.ends_with("."))
+  expect (deeds + results).all(text => not scenes.first_person.fill(text).contains("<"))
 }

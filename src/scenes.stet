@@ -29,9 +29,18 @@ pub data Choice {
 // Its day of the month is drawn, so its text can't say which day of the week or the year it is.
 pub data Scene { title: Text, month: Int, setup: Text, choices: [Choice; 2] }
 
+// A choice that a brother or sister makes on a birthday, which may be in any season. Its only
+// blanks are <you> and <your>, and it has to leave them free to turn up in the player's scenes.
+pub data Anecdote { way: Way, deed: Text, went_well: Text, went_badly: Text }
+
 // The scenes of one generation. Those in `household` can come in any order, and only they may name
 // a <spouse>. Only `youth` may name a <parent>, who might not live to see the others.
-pub data Script { opening: Text, youth: Scene, household: [Scene; 4] }
+pub data Script {
+  opening: Text,
+  youth: Scene,
+  household: [Scene; 4],
+  anecdotes: List<Anecdote> = [],  // Two for each way, since both siblings may have one trait.
+}
 
 // The names that fill a scene's blanks, as in ("spouse", "Marta").
 pub data Cast { blanks: List<(Text, Text)> }

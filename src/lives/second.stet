@@ -1,4 +1,5 @@
 // The second generation, in the days of the railway and the first machines.
+import ../anecdotes/second { anecdotes }
 import ../scenes { Choice, Scene, Script }
 
 pub const script = Script {
@@ -9,6 +10,7 @@ pub const script = Script {
     """,
   youth: red_shoes,
   household: [machine, railway, union, silver_band],
+  anecdotes,
 }
 
 const red_shoes = Scene {
