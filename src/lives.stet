@@ -16,9 +16,11 @@ test "every life meets each theme with children in the house, and may choose eit
   }
 }
 
-test "there's an anecdote of each way for each of two siblings" {
+// The founder's sibling has no traits to act on.
+test "every later life has an anecdote of each way for each of two siblings" {
+  script = scripts[each(1..scripts.size)]
   way = each(Way.all)
-  expect second.script.anecdotes.count(anecdote => anecdote.way == way) == 2
+  expect script.anecdotes.count(anecdote => anecdote.way == way) == 2
 }
 
 test "no anecdote repeats another, and each is a deed and one sentence of its result" {

@@ -1,4 +1,5 @@
 // The fourth generation, in the days of television and shoes that nobody mends.
+import ../anecdotes/fourth { anecdotes }
 import ../scenes { Choice, Scene, Script }
 
 pub const script = Script {
@@ -9,6 +10,7 @@ pub const script = Script {
     """,
   youth: envelope,
   household: [catalog, other_career, name_over_door, reunion],
+  anecdotes,
 }
 
 const envelope = Scene {

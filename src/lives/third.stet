@@ -1,4 +1,5 @@
 // The third generation, in the days of the telephone and the motor van.
+import ../anecdotes/third { anecdotes }
 import ../scenes { Choice, Scene, Script }
 
 pub const script = Script {
@@ -9,6 +10,7 @@ pub const script = Script {
     """,
   youth: diploma,
   household: [sandals, new_road, ledger, lantern_night],
+  anecdotes,
 }
 
 const diploma = Scene {
