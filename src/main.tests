@@ -185,3 +185,54 @@ test "once that evening is over, why doesn't" with scenarios {
     expect printed.contains("or quit. Money: ") and not printed.contains("childhood, not")
   })
 }
+
+// Expects these pieces in this order, with anything between them.
+fn expect_in_order(text: Str, pieces: [Str]) {
+  var rest = text
+  for piece in pieces {
+    expect rest.contains(piece)
+    rest = rest.cut_text(piece).1 else ""
+  }
+}
+
+test "Otto's brothers make five choices before The Silver Band, among the births" with scenarios {
+  with_game(() => {
+    news = between(transcript(3, "11111111"), "cutting laces.", "The Silver Band")
+    expect news.count("Your brother") == 5
+    expect_in_order(news, [
+      "1915 Your brother Walter ",
+      "[rootedness, from The High Water] 1915 Your daughter Greta",
+      "1916 Your brother Albert ",
+      "[daring, from The Corner Shop] 1917 Your brother Walter ",
+      "[peacemaking, from The Silver Watch] 1918 Your daughter Hazel",
+      "1919 Your brother Walter ",
+      "[festivity, from The Shoemakers' Supper] 1920 Your brother Albert ",
+      "[peacemaking, from The Silver Watch]",
+    ])
+  })
+}
+
+test "an elder brother acts before the youngest's first turning point" with scenarios {
+  with_game(() => {
+    news = between(transcript(3, "1111113"), "ALBERT MARLOW", "The Red Shoes")
+    expect news.count("Your brother") == 2 and not news.contains("Walter")
+    expect_in_order(news, [
+      "1911 Your brother Otto ",
+      "[daring, ",
+      "1913 Your brother Otto ",
+      "[rootedness, ",
+    ])
+  })
+}
+
+test "two sisters wander in different words, and the family stays where it was" with scenarios {
+  with_game(() => {
+    printed = transcript(3, "1".repeat(19))
+    greta = between(printed, "1941 Your sister Greta ", "]")
+    hazel = between(printed, "1944 Your sister Hazel ", "]")
+    expect greta.contains("[wandering, ") and hazel.contains("[wandering, ")
+    expect greta.cut('.').0 != hazel.cut('.').0
+    expect printed.contains("The Sandals ----------- Alderford, ")
+    expect between(printed, "The New Road ---", "Choose").contains("Sign, and go to Saltmarket.")
+  })
+}

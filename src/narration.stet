@@ -5,6 +5,7 @@ import ./family { EventId, Lesson, Motive, PersonId }
 import ./kinship { relative }
 import ./lives
 import ./names
+import ./origins { third_person }
 import ./page { Page, listed }
 import ./saga { Absence, Dilemma, Evening, News, Question, Saga }
 import ./sayings
@@ -19,6 +20,7 @@ pub fn report(edit page: Page, saga: Saga, all_news: [News]) {
       :chose(event) => report_choice(edit page, saga, event)
       :learned(lessons) => report_lessons(edit page, saga, lessons)
       :turned(event) => report_sequel(edit page, saga, event)
+      :sibling_chose(event) => report_sibling_choice(edit page, saga, event)
       :told(event, date) => page.paragraph(
         "You tell what came of it. {second_person.sentence(saga.result_on(event, date))}"
       )
@@ -44,7 +46,7 @@ pub fn report(edit page: Page, saga: Saga, all_news: [News]) {
 }
 
 fn is_in_year_list(news: News) -> Bool {
-  news is :turned(_) | :missed_visit(_, _) | :married(_) | :born(_) | :died(_)
+  news is :turned(_) | :sibling_chose(_) | :missed_visit(_, _) | :married(_) | :born(_) | :died(_)
 }
 
 fn note_year(edit page: Page, date: Date, text: Str) { page.item("  {date.year}  ", text) }
@@ -74,6 +76,14 @@ fn report_sequel(edit page: Page, saga: Saga, id: EventId) {
     turns,
     "More came of {saga.tales[id].title}. {second_person.sentence(sequel)}",
   )
+}
+
+fn report_sibling_choice(edit page: Page, saga: Saga, id: EventId) {
+  event = saga.family.events[id]
+  origin = event.motive.origin() else panic("a brother or sister only acts on a trait")
+  result = third_person(saga, id).sentence(saga.tales[id].result)
+  note_year(edit page, event.date, "Your {origins.deed(saga, saga.generation(), id)}. {result}")
+  page.item("        ", "[{event.deed.way.name}, from {saga.tales[origin.event].title}]")
 }
 
 fn report_missed_visit(edit page: Page, saga: Saga, id: PersonId, date: Date) {

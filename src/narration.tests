@@ -1,7 +1,7 @@
 import ./ways { Way }
 import ./reading {
-  Answers, Turn, and_list, birthdays, by_sex, expect_reads, kin, moral, said_of, seemed_to_work,
-  sentence, town_after, true_origin, turns, years,
+  Answers, Turn, and_list, birthdays, by_sex, deed_of_kin, expect_reads, kin, moral, said_of,
+  seemed_to_work, sentence, town_after, true_origin, turns, was_played, years,
 }
 
 test "a life's legacy follows how its choices ended" (seed: Int, is_lucky: Bool) {
@@ -128,6 +128,11 @@ test "a weekday, month or feast that a scene or its first result names agrees wi
 
 fn to_you(text: Str) -> Text { sentence(said_of("you", "your", text)) }
 
+fn result_of_kin(saga: Saga, id: EventId) -> Text {
+  actor = saga.family.people[saga.family.events[id].deed.actor]
+  sentence(said_of(actor.name, by_sex(actor, "her", "his"), saga.tales[id].result))
+}
+
 table strain_mentions(way: Way) -> Str {
   :thrift      => "spending it"
   :daring      => "adding it up"
@@ -200,6 +205,15 @@ fn chronicle(saga: Saga, since: Date) -> List<(Date, Text)> {
   for id, event in saga.family.events {
     day = event.deed.outcome.turns else continue
     entries.push((day, "More came of {saga.tales[id].title}. {to_you(saga.result_on(id, day))}"))
+  }
+
+  for id, event in saga.family.events {
+    if was_played(saga, event) or event.date <= since { continue }
+    origin = true_origin(saga.family.lessons, event.deed.actor, event.deed.way.theme)
+      else panic("a sibling acts on a trait")
+    deed = deed_of_kin(saga, saga.life().person, id)
+    tag = "[{origin.way.name}, from {saga.tales[origin.event].title}]"
+    entries.push((event.date, "Your {deed}. {result_of_kin(saga, id)} {tag}"))
   }
 
   if saga.life().marriage is some(marriage) {
@@ -279,7 +293,8 @@ test "an evening shows who is listening, and what each story would really teach"
 // Picks by whether all, some or none of the player's choices about two themes have ended well.
 fn by_fortune(saga: Saga, one: Theme, other: Theme, words: [Str; 3]) -> Text {
   var has_good = false, has_bad = false
-  for event in saga.family.events.last_items(5) {
+  for event in saga.family.events {
+    if event.deed.actor != saga.life().person { continue }
     if event.deed.way.theme != one and event.deed.way.theme != other { continue }
     if event.deed.outcome.looks_good(saga.family.today) { has_good = true } else { has_bad = true }
   }

@@ -2,7 +2,7 @@
 // wording for themselves, so that they can't share a mistake with the code that prints.
 import time { Date }
 import ./calendar { in_words }
-import ./family { EventId, Lesson, Person, PersonId }
+import ./family { Event, EventId, Lesson, Person, PersonId }
 import ./names
 import ./page { Page }
 import ./saga { Question, Saga }
@@ -148,11 +148,16 @@ table moral_of(done: Way, worked: Bool) -> Str {
   :festivity   | false => "Somebody always pays for the music."
 }
 
+// Says whether a choice was a player's, and not a brother's or a sister's.
+pub fn was_played(saga: Saga, event: Event) -> Bool {
+  not saga.lives.any(life => life.siblings.has(event.deed.actor))
+}
+
 // Returns the town that the family was living in after this many of its events.
 pub fn town_after(saga: Saga, event_count: Int) -> Text {
   var moves = 0
   for event in saga.family.events[..event_count] {
-    if event.deed.way == :wandering { moves += 1 }
+    if event.deed.way == :wandering and was_played(saga, event) { moves += 1 }
   }
 
   names.towns[moves]

@@ -7,6 +7,7 @@ import ./family { Deed, EventId, Family, Lesson, Outcome, Person, PersonId, Sex 
 import ./lives
 import ./names
 import ./scenes { Cast, Scene }
+import ./ways { Theme }
 
 // When things happen in a life, in years from the year of birth.
 const youth_year = 22
@@ -17,6 +18,14 @@ const visit_year = 40  // The last life's player comes to see the grandchildren,
 const story_year = 43
 const handover_year = 47
 const memoir_year = 70  // This is in the last life only.
+
+// The birthday on which a brother or sister acts on a trait.
+table age_of_acting(theme: Theme) -> Int {
+  :money        => 24
+  :home         => 26
+  :quarrels     => 28
+  :celebrations => 30
+}
 
 // How long someone lives if they pay for nothing.
 const shortest_life = 72
@@ -33,7 +42,7 @@ pub fn Life.members(self) -> List<PersonId> {
   members
 }
 
-// The words for an event. Only <you> and <your> are still blank.
+// The words for an event. Only <you> and <your> are still blank. `place` is where the player lived.
 pub data Tale { title: Text, place: Text, deed: Text, result: Text, sequel: Text? }
 
 pub type Absence = asleep | with_cousin | neighbors | unwell
@@ -65,6 +74,7 @@ pub type News =
   | chose(EventId)
   | learned(List<Lesson>)  // These are from one occasion, so they all go the same way.
   | turned(EventId)
+  | sibling_chose(EventId)
   | told(EventId, date: Date)
   | kept_silent
   | missed_visit(elder: PersonId, date: Date)
@@ -72,7 +82,14 @@ pub type News =
   | born(PersonId)
   | died(PersonId)
 
-type Plan = scene(Scene) | wedding | birth | visit(elder: PersonId) | story | handover
+type Plan =
+  | scene(Scene)
+  | sibling_choice(sibling: PersonId, theme: Theme, goes_well: Bool)
+  | wedding
+  | birth
+  | visit(elder: PersonId)
+  | story
+  | handover
 
 data Appointment { date: Date, plan: Plan }
 
@@ -82,6 +99,7 @@ pub type Saga {
   pub readonly tales: List<Tale> = [],      // One for each of the family's events.
   pub readonly question: Question? = none,  // This is none once the saga is over.
   narrator: PersonId? = none,               // The child of the last life who writes the memoir.
+  seed: Int,
   rng: random.Rng,
   agenda: List<Appointment> = [],  // What's left of this life, in order.
   news: List<News> = [],
@@ -95,7 +113,7 @@ pub type Saga {
 pub fn Saga.new(seed: Int) -> Saga {
   var rng = random.new(seed)
   year = rng.between(1858, 1862)
-  var saga = Saga { family: Family(calendar.date(year + youth_year, 1, 1)), rng }
+  var saga = Saga { family: Family(calendar.date(year + youth_year, 1, 1)), seed, rng }
   founder = saga.add_outsider(0, :male, year)
   sibling = saga.add_outsider(0, saga.draw_sex(), year + 3)
   saga.begin_life(founder, [sibling])
@@ -118,7 +136,12 @@ pub fn Saga.is_last_life(self) -> Bool { @lives.size == lives.scripts.size }
 
 pub fn Saga.home(self) -> Text { names.towns[@departures()] }
 
-fn Saga.departures(self) -> Int { @family.events.count(event => event.deed.way == :wandering) }
+// A brother or sister who wanders doesn't take the family along.
+fn Saga.departures(self) -> Int {
+  @family.events.count(
+    event => event.deed.way == :wandering and @lives.any(life => life.person == event.deed.actor)
+  )
+}
 
 // Returns the latest result of an event that could be seen on this day.
 pub fn Saga.result_on(self, event: EventId, day: Date) -> Str {
@@ -224,6 +247,9 @@ fn Saga.begin_life(edit self, person: PersonId, siblings: [PersonId]) {
   @news.push(:life_began(@lives.size))
   @lives.push(Life { person, siblings })
 
+  // These are scheduled first, so that they come before anything else on the same day.
+  for sibling in siblings { @schedule_choices_of(sibling) }
+
   @schedule(youth_year, script.youth.month, :scene(script.youth))
   @schedule(wedding_year, @rng.between(1, 3), :wedding)
   for year in birth_years { @schedule(year, @rng.between(1, 12), :birth) }
@@ -243,6 +269,16 @@ fn Saga.schedule(edit self, year_of_life: Int, month: Int, take plan: Plan) {
   @agenda.push(Appointment { date, plan })
 }
 
+fn Saga.schedule_choices_of(edit self, sibling: PersonId) {
+  // Each sibling has luck of their own, which is drawn for every theme. So their traits change
+  // neither their own luck nor anybody else's. Stream 0 is `rng`.
+  var luck = random.stream(@seed, 1 + sibling)
+  for theme in Theme.all {
+    date = calendar.months_after(@family.people[sibling].born, 12 * age_of_acting(theme))
+    @agenda.push(Appointment { date, plan: :sibling_choice(sibling, theme, luck.below(2) == 0) })
+  }
+}
+
 // Lets time pass until there's a question, or nothing more to come.
 fn Saga.advance(edit self) {
   while @question is none and not @agenda.is_empty() {
@@ -250,6 +286,7 @@ fn Saga.advance(edit self) {
     @wait_until(appointment.date)
     match appointment.plan {
       :scene(scene) => @question = :dilemma(@stage(scene))
+      :sibling_choice(sibling, theme, goes_well) => @follow_trait(sibling, theme, goes_well)
       :wedding => @marry()
       :birth => @give_birth()
       :visit(elder) => @receive(elder)
@@ -308,6 +345,25 @@ spec fn date_of(family: Family, news: News) -> Date? {
     :turned(id) => family.events.get(id)?.deed.outcome.turns
     else => none
   }
+}
+
+// Has a brother or sister act on their trait about a theme, if they have one.
+fn Saga.follow_trait(edit self, sibling: PersonId, theme: Theme, goes_well: Bool) {
+  way = @family.leaning(sibling, theme)?.origin.way else return
+  position = @life().siblings.find(sibling) else panic("only the player's siblings are scheduled")
+  anecdote = lives.scripts[@lives.size - 1].anecdotes.filter(each => each.way == way)[position]
+  result = if goes_well { anecdote.went_well } else { anecdote.went_badly }
+
+  @tales.push(Tale {
+    title: "{@family.people[sibling].name}'s story",
+    place: @home(),
+    deed: scenes.one_line(anecdote.deed),
+    result: scenes.one_line(result),
+    sequel: none,
+  })
+
+  deed = Deed { actor: sibling, way, witnesses: [], outcome: Outcome { began_well: goes_well } }
+  @news.push(:sibling_chose(@family.decide(deed)))
 }
 
 fn Saga.receive(edit self, elder: PersonId) {

@@ -1,4 +1,6 @@
-import ./reading { Answers, by_sex, kin, town_after, true_origin, turns }
+import ./family { Motive }
+import ./ways { Way }
+import ./reading { Answers, birthdays, by_sex, kin, town_after, true_origin, turns, was_played }
 
 // Plays to the end, giving the same answer to every question.
 fn played_out(seed: Int, answer: Int) -> Saga {
@@ -31,8 +33,9 @@ test "a child who's elsewhere learns nothing from a choice" (seed: Int) {
   }
 }
 
-test "a late result comes before the next choice" (seed: Int) {
-  events = played_out(seed, each(0, 1)).family.events
+test "a late result comes before the player's next choice" (seed: Int) {
+  saga = played_out(seed, each(0, 1))
+  events = saga.family.events.filter(event => was_played(saga, event))
   for i, event in events {
     if event.deed.outcome.turns is some(turns) {
       expect event.date < turns
@@ -255,6 +258,12 @@ test "people live to every age from 72 to 80 and no other, less what they pay" {
   expect ages.keys().sorted() == [72, 73, 74, 75, 76, 77, 78, 79, 80]
 }
 
+fn played_choices(saga: Saga) -> List<EventId> {
+  List
+    .filled_by(saga.family.events.size, id => EventId(id))
+    .filter(id => was_played(saga, saga.family.events[id]))
+}
+
 test "a player can tell one child, and then all the grandchildren if they're still alive" (
   seed: Int,
 ) {
@@ -272,7 +281,7 @@ test "a player can tell one child, and then all the grandchildren if they're sti
   for i, life in saga.lives {
     own = evenings.filter(each => each.0.teller == life.person)
     for (evening, _) in own {
-      expect evening.events == [5 * i, 5 * i + 1, 5 * i + 2, 5 * i + 3, 5 * i + 4]
+      expect evening.events == played_choices(saga)[5 * i..5 * i + 5]
     }
 
     expect own[0].0.listeners is [child] and people[child].parent == life.person
@@ -362,8 +371,67 @@ test "each life plays its own five scenes, and keeps the words of the choices th
   }
 
   for i, script in lives.scripts {
-    titles = saga.tales[5 * i..5 * i + 5].map(tale => tale.title)
+    titles = played_choices(saga)[5 * i..5 * i + 5].map(id => saga.tales[id].title)
     expect titles[0] == script.youth.title
     expect titles[1..].sorted() == script.household.map(scene => scene.title).sorted()
   }
+}
+
+const birthdays_of_acting: List<(Theme, Int)> = [
+  (:money, 24),
+  (:home, 26),
+  (:quarrels, 28),
+  (:celebrations, 30),
+]
+
+test "a sibling acts once on each trait, on its birthday, unwatched and for nothing" (
+  seed: Int,
+  answers: Answers,
+) {
+  saga = (turns(seed, answers).pop() else panic("a game has questions")).after
+  for sibling in saga.lives.flat_map(life => life.siblings) {
+    born = saga.family.people[sibling].born
+    var expected = List<(Date, Way, Motive)>()
+    for (theme, age) in birthdays_of_acting {
+      origin = true_origin(saga.family.lessons, sibling, theme) else continue
+      expected.push((Date { ..born, year: born.year + age }, origin.way, :habit(origin)))
+    }
+
+    events = saga.family.events.filter(event => event.deed.actor == sibling)
+    expect events.map(event => (event.date, event.deed.way, event.motive)) == expected
+    expect events.all(event => event.deed.witnesses.is_empty() and event.deed.outcome.turns is none)
+    expect birthdays(born, saga.family.people[sibling].dies) >= 72
+  }
+}
+
+test "a sibling's deed is of their period, has the result that's judged, and never comes twice" (
+  seed: Int,
+  answers: Answers,
+) {
+  saga = (turns(seed, answers).pop() else panic("a game has questions")).after
+  expect Set.of(saga.tales.map(tale => tale.deed)).size == saga.tales.size
+  for id, event in saga.family.events {
+    generation = saga.lives.find_where(life => life.siblings.has(event.deed.actor)) else continue
+    anecdote = lives.scripts[generation].anecdotes.first_where(
+      each => each.deed.replace("\n", " ") == saga.tales[id].deed
+    ) else panic("it's one of this generation's")
+    result = if event.deed.outcome.began_well { anecdote.went_well } else { anecdote.went_badly }
+    expect anecdote.way == event.deed.way and saga.tales[id].result == result.replace("\n", " ")
+    expect saga.tales[id].title == "{saga.family.people[event.deed.actor].name}'s story"
+  }
+}
+
+test "a sibling's choice goes well at even odds, whatever came of the one before" {
+  var results = List<Bool>()
+  for seed in 0..400 {
+    saga = played_out(seed, 0)
+    for event in saga.family.events {
+      if not was_played(saga, event) { results.push(event.deed.outcome.began_well) }
+    }
+  }
+
+  expect results.size > 6000
+  expect 475 <= 1000 * results.count(went_well => went_well) / results.size <= 525
+  repeats = List.filled_by(results.size - 1, i => results[i] == results[i + 1])
+  expect 475 <= 1000 * repeats.count(is_repeat => is_repeat) / repeats.size <= 525
 }

@@ -45,9 +45,12 @@ pub data Script {
 // The names that fill a scene's blanks, as in ("spouse", "Marta").
 pub data Cast { blanks: List<(Text, Text)> }
 
-// The result is one line, however the text was broken in its source.
+// Joins the lines that a text was broken into in its source.
+pub fn one_line(text: Str) -> Text { text.replace("\n", " ") }
+
+// The result is one line.
 pub fn Cast.fill(self, text: Str) -> Text {
-  var filled = text.replace("\n", " ")
+  var filled = one_line(text)
   for (blank, name) in @blanks { filled = filled.replace("<{blank}>", name) }
   filled
 }
