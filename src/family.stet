@@ -49,6 +49,8 @@ pub fn Person.is_living_adult(self, day: Date) -> Bool {
 
 pub fn Person.is_impressionable(self, day: Date) -> Bool { 5 <= @age(day) <= 17 }
 
+pub fn Person.is_too_young(self, day: Date) -> Bool { @age(day) < 5 }
+
 // The years in which a lesson goes deepest.
 fn Person.is_tender(self, day: Date) -> Bool { 7 <= @age(day) <= 12 }
 

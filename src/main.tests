@@ -51,10 +51,13 @@ test "the example in README.md is what that seed prints" with scenarios {
   })
 }
 
+// Turns each digit into a line of input.
+fn typed(answers: Str) -> Text { answers.char_list().map(digit => "{digit}\n").join("") }
+
 // Returns what a game prints, on one line with single spaces. Each digit is an answer, and `then`
 // is typed after them.
 fn transcript(seed: Int, answers: Str, then: Str = "") -> Text {
-  input = answers.char_list().map(digit => "{digit}\n").join("") + then
+  input = typed(answers) + then
   run_command("--seed {seed}", input: input).stdout.words().list().join(" ")
 }
 
@@ -234,5 +237,88 @@ test "two sisters wander in different words, and the family stays where it was" 
     expect greta.cut('.').0 != hazel.cut('.').0
     expect printed.contains("The Sandals ----------- Alderford, ")
     expect between(printed, "The New Road ---", "Choose").contains("Sign, and go to Saltmarket.")
+  })
+}
+
+const with_invite = "or type why, family, invite, help or quit."
+const without_invite = "or type why, family, help or quit."
+
+// Returns what's printed from the first invitation on. `then` is typed after `invite`.
+fn after_invite(seed: Int, answers: Str, then: Str) -> Text {
+  printed = transcript(seed, answers, then: "invite\n{then}")
+  printed.cut_text("{with_invite} A Place at the Table -------------------- ").1
+    else panic("invite works there")
+}
+
+test "invite lists the five stories in order, and still works after not today" with scenarios {
+  with_game(() => {
+    printed = after_invite(3, "11111111", "6\ninvite\n")
+    expect printed.starts_with("Alderford, 27 July 1920.")
+    expect_in_order(printed, [
+      "1. 1915: Your brother Walter ",
+      "2. 1916: Your brother Albert ",
+      "3. 1917: Your brother Walter ",
+      "4. 1919: Your brother Walter ",
+      "5. 1920: Your brother Albert ",
+      "6. Not today. Choose 1-6, {without_invite} The Silver Band",
+      "{with_invite} A Place at the Table",
+    ])
+  })
+}
+
+test "Victor alone learns from Walter's story, and invite is then refused" with scenarios {
+  with_game(() => {
+    went_well = between(after_invite(3, "11111111", ""), "3. 1917", "4. ").contains("went well")
+    way = if went_well { "peacemaking" } else { "pride" }
+    verdict = if went_well { "worked" } else { "hurt" }
+    expect_in_order(after_invite(3, "11111111", "3\ninvite\n{typed("1111111")}why\n"), [
+      "* Victor (7) heard that it {verdict}",
+      "The Silver Band ---",
+      "Choose 1-2, {without_invite} You have had your visit",
+      "The Diploma ---",
+      "On 27 July 1920, at 7, you were told how your uncle Walter ",
+      "(+2 {way})",
+      " Behind that lies 5 September 1900",
+    ])
+  })
+}
+
+test "Victor's memoir and his price follow the thread through his uncle" with scenarios {
+  with_game(() => {
+    memoir = after_invite(3, "11111111", typed("31111111") + "quit\n")
+    chapter = between(memoir, "On Quarrels", "On Celebrations")
+    expect between(chapter, "Call it ", " was there when").cut('.').1 is some(thread)
+      and thread.starts_with(
+        " On 27 July 1920 I was 7, and was told how, back in 1917, my uncle Walter"
+      )
+    expect_in_order(chapter, ["Walter was 10", "It began in Alderford, on 5 September 1900"])
+
+    ledger = between(after_invite(3, "11111111", typed("3111111111")), "The Ledger ---", "Choose")
+    expect_in_order(ledger, [
+      "[Costs 2 years: ",
+      "goes against what you took from Walter's story when you were 7.",
+    ])
+  })
+}
+
+test "invite is refused in Josef's life, at The Red Shoes and by the stove" with scenarios {
+  count = each(0, 1, 2, 3, 4, 5, 6, 7, 11)
+  with_game(() => {
+    printed = transcript(3, "1".repeat(count), then: "invite\n")
+    [.., _, refusal, _] = printed.split_text("Choose 1-") else panic("the prompt comes again")
+    expect refusal.contains(without_invite) and not refusal.ends_with("{without_invite} ")
+    expect not printed.contains("A Place at the Table")
+  })
+}
+
+test "at The Brown Shoes only Hazel learns, and the heirs are listed again" with scenarios {
+  with_game(() => {
+    printed = after_invite(3, "1".repeat(14), "4\n")
+    expect printed.starts_with("Alderford, 18 June 1934.")
+    expect printed.contains("Victor (21), Greta (18) and Hazel (16)")
+    went_well = between(printed, "4. 1919", "5. ").contains("went well")
+    expect_in_order(printed, ["* Hazel (16) heard", "The Brown Shoes ---"])
+    expect between(printed, "3. Hazel, 16", "Choose")
+      .contains(if went_well { "festivity (1 year)" } else { "reserve (1 year)" })
   })
 }

@@ -7,7 +7,7 @@ import ./lives
 import ./names
 import ./origins { third_person }
 import ./page { Page, listed }
-import ./saga { Absence, Dilemma, Evening, News, Question, Saga }
+import ./saga { Absence, Dilemma, Evening, News, Question, Refusal, Saga }
 import ./sayings
 import ./scenes { second_person }
 import ./ways { Theme }
@@ -24,6 +24,7 @@ pub fn report(edit page: Page, saga: Saga, all_news: [News]) {
       :told(event, date) => page.paragraph(
         "You tell what came of it. {second_person.sentence(saga.result_on(event, date))}"
       )
+      :guest_told(event) => report_guest(edit page, saga, event)
       :kept_silent =>
         page.paragraph("You say that nothing ever happened to you, and that it's late.")
       :missed_visit(elder, date) => report_missed_visit(edit page, saga, elder, date)
@@ -86,6 +87,14 @@ fn report_sibling_choice(edit page: Page, saga: Saga, id: EventId) {
   page.item("        ", "[{event.deed.way.name}, from {saga.tales[origin.event].title}]")
 }
 
+fn report_guest(edit page: Page, saga: Saga, id: EventId) {
+  guest = relative(saga, saga.generation(), saga.family.events[id].deed.actor)
+  page.paragraph(
+    "Your {guest} sits down with the children, and tells what came of it. "
+      + third_person(saga, id).sentence(saga.tales[id].result)
+  )
+}
+
 fn report_missed_visit(edit page: Page, saga: Saga, id: PersonId, date: Date) {
   elder = saga.family.people[id]
   note_year(
@@ -120,7 +129,46 @@ pub fn ask(edit page: Page, saga: Saga, question: Question) {
     :dilemma(dilemma) => ask_dilemma(edit page, saga, dilemma)
     :story(evening) => ask_story(edit page, saga, evening)
     :heir(children) => ask_heir(edit page, saga, children)
+    :invitation(stories, _) => ask_invitation(edit page, saga, stories)
   }
+}
+
+pub table explain_refusal(refusal: Refusal) -> Str {
+  :elders_evening   => "This evening is for the grandparent's stories, so nobody else is invited."
+  :already_inviting => "You are already deciding whom to invite."
+  :had_guest        => "You have had your visit, and there is only one in each life."
+  :no_listener      => "You have no child of 5 to 17 to hear a story."
+  :no_story         => "No brother or sister of yours has a story to tell."
+  :over             => "The story is over."
+}
+
+fn ask_invitation(edit page: Page, saga: Saga, stories: [EventId]) {
+  children = saga.family.children(saga.life().person).map(child => with_age(saga, child))
+  open_scene(edit page, saga, "A Place at the Table")
+  page.paragraph(
+    "There is room for one more chair, and {listed(children)} would all be there to listen. "
+      + "Which story should they hear?"
+  )
+
+  page.gap()
+  for i, id in stories {
+    year = saga.family.events[id].date.year
+    page.item("  {i + 1}. ", "{year}: Your {origins.deed(saga, saga.generation(), id)}.")
+    page.item("     ", describe_teaching(saga, id))
+  }
+
+  page.item("  {stories.size + 1}. ", "Not today.")
+}
+
+fn describe_teaching(saga: Saga, id: EventId) -> Text {
+  deed = saga.family.events[id].deed
+  verdict = if deed.outcome.looks_good(saga.family.today) {
+    "It went well"
+  } else {
+    "It went badly"
+  }
+
+  "[{verdict}, and would teach {deed.teaches(saga.family.today).name}]"
 }
 
 fn ask_story(edit page: Page, saga: Saga, evening: Evening) {
@@ -145,13 +193,7 @@ fn ask_story(edit page: Page, saga: Saga, evening: Evening) {
     event = saga.family.events[id]
     tale = saga.tales[id]
     page.item("  {i + 1}. ", "{event.date.year}: {second_person.sentence("<you> {tale.deed}")}.")
-    verdict = if event.deed.outcome.looks_good(saga.family.today) {
-      "It went well"
-    } else {
-      "It went badly"
-    }
-
-    page.item("     ", "[{verdict}, and would teach {event.deed.teaches(saga.family.today).name}]")
+    page.item("     ", describe_teaching(saga, id))
   }
 
   page.item("  {evening.events.size + 1}. ", "Keep it all to yourself.")
@@ -277,6 +319,6 @@ fn name(saga: Saga, person: PersonId) -> Str { saga.family.people[person].name }
 fn with_age(saga: Saga, child: PersonId) -> Text {
   person = saga.family.people[child]
   today = saga.family.today
-  note = if person.is_impressionable(today) { "" } else { ", too young to understand" }
+  note = if person.is_too_young(today) { ", too young to understand" } else { "" }
   "{person.name} ({person.age(today)}{note})"
 }

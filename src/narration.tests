@@ -1,7 +1,7 @@
 import ./ways { Way }
 import ./reading {
-  Answers, Turn, and_list, birthdays, by_sex, deed_of_kin, expect_reads, kin, moral, said_of,
-  seemed_to_work, sentence, town_after, true_origin, turns, was_played, years,
+  Answers, Turn, and_list, birthdays, may_invite, by_sex, deed_of_kin, expect_reads, kin, moral,
+  said_of, seemed_to_work, sentence, town_after, true_origin, turns, was_played, years,
 }
 
 test "a life's legacy follows how its choices ended" (seed: Int, is_lucky: Bool) {
@@ -25,7 +25,13 @@ fn heading(saga: Saga, title: Str) -> Text {
   "{title} --- {town_after(saga, family.events.size)}, {in_words(family.today)}. You are {age}."
 }
 
-fn prompt(choices: Int) -> Text { "Choose 1-{choices}, or type why, family, help or quit." }
+fn prompt(saga: Saga, choices: Int) -> Text {
+  if may_invite(saga) {
+    "Choose 1-{choices}, or type why, family, invite, help or quit."
+  } else {
+    "Choose 1-{choices}, or type why, family, help or quit."
+  }
+}
 
 fn child_today(saga: Saga, id: PersonId) -> Text {
   child = saga.family.people[id]
@@ -84,7 +90,7 @@ test "a turning point shows its hint, who is watching, and what each choice real
     if watchers(turn) is some(text) { expected.push(text) }
     [first, second] = scene.choices.map(choice => cast.fill(choice.label)) else panic("two choices")
     expected.push("1. {first}{true_note(turn.before, 0)} 2. {second}{true_note(turn.before, 1)}")
-    expect_reads(turn.asked, expected + [prompt(2)])
+    expect_reads(turn.asked, expected + [prompt(turn.before, 2)])
   }
 }
 
@@ -163,6 +169,11 @@ fn what_the_answer_did(turn: Turn) -> List<Text> {
       ["You tell what came of it. {to_you(after.result_on(telling.event, telling.date))}"]
     } else {
       ["You say that nothing ever happened to you, ~"]
+    }
+    :invitation(stories, _) => {
+      id = stories.get(turn.answer) else return []
+      guest = kin(after, after.life().person, after.family.events[id].deed.actor)
+      ["Your {guest} ~ tells what came of it. {result_of_kin(after, id)}"]
     }
     :heir(_) if after.question is none => []
     :heir(children) => {
@@ -286,7 +297,43 @@ test "an evening shows who is listening, and what each story would really teach"
     }
 
     offers = List.filled_by(5, answer => true_offer(saga, answer)).join(" ")
-    expect_reads(turn.asked, opening + ["{offers} 6. Keep it all to yourself.", prompt(6)])
+    expect_reads(turn.asked, opening + ["{offers} 6. Keep it all to yourself.", prompt(saga, 6)])
+  }
+}
+
+// Picks the story in a copy of the game, and returns the line that would be true of it.
+fn true_invitation(saga: Saga, answer: Int, id: EventId) -> Text {
+  var tried = copy saga
+  tried.answer(answer)
+  lesson = tried.family.lessons[tried.family.lessons.size - 1]
+  expect lesson.event == id
+
+  verdict = if seemed_to_work(saga, lesson) { "well" } else { "badly" }
+  "{answer + 1}. {saga.family.events[id].date.year}: "
+    + "Your {deed_of_kin(saga, saga.life().person, id)}. "
+    + "[It went {verdict}, and would teach {lesson.way.name}]"
+}
+
+test "an invitation shows all the children, each sibling's story so far, and what it would teach" (
+  seed: Int,
+  answers: Answers,
+) {
+  for turn in turns(seed, answers) {
+    if turn.question is not :invitation(_, _) { continue }
+    saga = turn.before
+    children = saga.family.children(saga.life().person).map(child => child_today(saga, child))
+    var offers = List<Text>()
+    for id, event in saga.family.events {
+      if not saga.life().siblings.has(event.deed.actor) { continue }
+      offers.push(true_invitation(saga, offers.size, id))
+    }
+
+    expect_reads(turn.asked, [
+      heading(saga, "A Place at the Table"),
+      "~, and {and_list(children)} would ~",
+      "{offers.join(" ")} {offers.size + 1}. Not today.",
+      prompt(saga, offers.size + 1),
+    ])
   }
 }
 
@@ -334,6 +381,6 @@ test "the choice of an heir shows each child's own traits and prices" (
       expect (turn.after.heir() == id) == (turn.answer == i)
     }
 
-    expect_reads(turn.asked, expected + [prompt(3)])
+    expect_reads(turn.asked, expected + [prompt(saga, 3)])
   }
 }

@@ -5,12 +5,35 @@ import ./calendar { in_words }
 import ./family { Event, EventId, Lesson, Person, PersonId }
 import ./names
 import ./page { Page }
-import ./saga { Question, Saga }
+import ./saga { Life, Question, Saga }
 import ./session { Session }
 import ./ways { Theme, Way }
 
-// There are enough of these for a whole game. Each is taken modulo the number of choices.
-pub type Answers = [u8; 32]
+pub data Answers {
+  // There are enough of these for a whole game. Each is taken modulo the number of choices.
+  numbers: [u8; 34],
+  // How many chances to invite are passed up in each life after the founder's, before `invite` is
+  // typed. Each is taken modulo 7, and a life has six chances at most, so 6 means never.
+  delays: [u8; 3] = [6, 6, 6],
+}
+
+// Says whether `invite` should work, going by the family's record.
+pub fn may_invite(saga: Saga) -> Bool {
+  Life { person: player, siblings, .. } = saga.life()
+  family = saga.family
+  is_own_question = match saga.question {
+    some(:dilemma(_) | :heir(_)) => true
+    some(:story(evening)) => evening.teller == player
+    else => false
+  }
+
+  is_own_question
+    and family.people.any(
+      child => child.parent == player and 5 <= birthdays(child.born, family.today) <= 17
+    )
+    and family.events.any(event => siblings.has(event.deed.actor))
+    and not family.tellings.any(telling => siblings.has(family.events[telling.event].deed.actor))
+}
 
 // One question of a game and its answer, both as they were printed and as they were recorded.
 pub data Turn {
@@ -27,7 +50,18 @@ pub data Turn {
 pub fn turns(seed: Int, answers: Answers) -> List<Turn> {
   var session = Session(seed), saga = Saga(seed), played = List<Turn>()
   var printed = paragraphs(session.open())
-  for drawn in answers {
+  var chances = [0; 3]
+  for drawn in answers.numbers {
+    if may_invite(saga) {
+      life = saga.lives.size - 2
+      if chances[life] == Int(answers.delays[life]) % 7 {
+        saga.invite()
+        printed = paragraphs(session.reply("invite"))
+      }
+
+      chances[life] += 1
+    }
+
     question = copy saga.question else break
     waiting = copy session
     before = copy saga

@@ -34,7 +34,12 @@ const longest_life = 80
 pub data Marriage { spouse: PersonId, date: Date }
 
 // A person whom the player has played.
-pub data Life { person: PersonId, siblings: List<PersonId>, marriage: Marriage? = none }
+pub data Life {
+  person: PersonId,
+  siblings: List<PersonId>,
+  marriage: Marriage? = none,
+  has_had_guest: Bool = false,  // A brother or sister has told the children a story.
+}
 
 pub fn Life.members(self) -> List<PersonId> {
   var members = [@person] + @siblings
@@ -59,15 +64,23 @@ pub data Dilemma {
 // A chance to tell one of `events`, which are the teller's own.
 pub data Evening { teller: PersonId, events: List<EventId>, listeners: List<PersonId> }
 
-pub type Question = dilemma(Dilemma) | story(Evening) | heir(children: List<PersonId>)
+pub type Question =
+  | dilemma(Dilemma)
+  | story(Evening)
+  | heir(children: List<PersonId>)
+  | invitation(stories: List<EventId>, waiting: Question)  // `waiting` is asked again after it.
 
 pub fn Question.answer_count(self) -> Int {
   match self {
     :dilemma(dilemma) => dilemma.scene.choices.size
     :story(evening) => evening.events.size + 1  // The last answer is to tell nothing.
     :heir(children) => children.size
+    :invitation(stories, _) => stories.size + 1  // The last answer is to invite nobody.
   }
 }
+
+// Why a brother or sister can't be invited now.
+pub type Refusal = elders_evening | already_inviting | had_guest | no_listener | no_story | over
 
 pub type News =
   | life_began(generation: Int)
@@ -76,6 +89,7 @@ pub type News =
   | turned(EventId)
   | sibling_chose(EventId)
   | told(EventId, date: Date)
+  | guest_told(EventId)
   | kept_silent
   | missed_visit(elder: PersonId, date: Date)
   | married(Marriage)
@@ -158,6 +172,40 @@ pub fn Saga.result_on(self, event: EventId, day: Date) -> Str {
 // Returns what has happened since the last call, in order.
 pub fn Saga.take_news(edit self) -> List<News> { replace(edit @news, []) }
 
+// Returns the choices that the player's brothers and sisters have made so far, oldest first.
+fn Saga.siblings_stories(self) -> List<EventId> {
+  @life().siblings.flat_map(sibling => @family.choices_of(sibling)).sorted()
+}
+
+// Returns none if the player can invite a brother or sister now.
+pub fn Saga.refusal(self) -> Refusal? {
+  match @question {
+    none => return :over
+    some(:invitation(_, _)) => return :already_inviting
+    some(:story(evening)) if evening.teller != @life().person => return :elders_evening
+    some(:dilemma(_) | :story(_) | :heir(_)) => {}
+  }
+
+  children = @family.children(@life().person)
+  if @life().has_had_guest {
+    :had_guest
+  } else if not children.any(child => @family.people[child].is_impressionable(@family.today)) {
+    :no_listener
+  } else if @siblings_stories().is_empty() {
+    :no_story
+  } else {
+    none
+  }
+}
+
+// Puts the current question aside, and asks which brother's or sister's story the children hear.
+pub fn Saga.invite(edit self) {
+  require @refusal() is none
+
+  waiting = @question.take() else panic("there's a question")
+  @question = :invitation(@siblings_stories(), waiting)
+}
+
 // Takes one of the current question's answers, counting from 0, and goes on to the next question.
 pub fn Saga.answer(edit self, answer: Int) {
   require @question is some(question) and 0 <= answer < question.answer_count()
@@ -167,6 +215,10 @@ pub fn Saga.answer(edit self, answer: Int) {
     :dilemma(dilemma) => @choose(dilemma, answer)
     :story(evening) => @tell(evening, answer)
     :heir(children) => @hand_over(children[answer], children)
+    :invitation(stories, waiting) => {
+      if stories.get(answer) is some(story) { @host(story) }
+      @question = waiting
+    }
   }
 
   if @family.lessons.size > known { @news.push(:learned(copy @family.lessons[known..])) }
@@ -230,6 +282,15 @@ fn Saga.tell(edit self, evening: Evening, answer: Int) {
   // allow(slow-guard): it checks three children at most.
   @family.tell(event, evening.listeners)
   @news.push(:told(event, @family.today))
+}
+
+// Has a brother or sister tell all the player's children one of their own stories.
+fn Saga.host(edit self, story: EventId) {
+  @lives[@lives.size - 1].has_had_guest = true
+
+  // allow(slow-guard): it checks three children at most.
+  @family.tell(story, @family.children(@life().person))
+  @news.push(:guest_told(story))
 }
 
 fn Saga.hand_over(edit self, heir: PersonId, children: [PersonId]) {

@@ -1,4 +1,4 @@
-import ./family { Motive }
+import ./family { Motive, Telling }
 import ./ways { Way }
 import ./reading { Answers, birthdays, by_sex, kin, town_after, true_origin, turns, was_played }
 
@@ -434,4 +434,53 @@ test "a sibling's choice goes well at even odds, whatever came of the one before
   expect 475 <= 1000 * results.count(went_well => went_well) / results.size <= 525
   repeats = List.filled_by(results.size - 1, i => results[i] == results[i + 1])
   expect 475 <= 1000 * repeats.count(is_repeat => is_repeat) / repeats.size <= 525
+}
+
+test "a guest tells all the children, that day, and then the same question waits" (
+  seed: Int,
+  answers: Answers,
+) {
+  for turn in turns(seed, answers) {
+    :invitation(stories, waiting) = turn.question else continue
+    story = stories.get(turn.answer) else continue
+    family = turn.after.family
+    listeners = family.children(turn.before.life().person)
+    expect family.tellings[turn.before.family.tellings.size..]
+      == [Telling { date: turn.before.family.today, event: story, listeners }]
+    expect family.today == turn.before.family.today and turn.after.question == waiting
+  }
+}
+
+// Plays the first answer to every question, after inviting for this story wherever that's possible.
+fn played_with_guests(seed: Int, story: Int) -> Saga {
+  var saga = Saga(seed)
+  while saga.question is not none {
+    if saga.refusal() is none {
+      saga.invite()
+      saga.answer(story % saga.siblings_stories().size)
+    }
+
+    saga.answer(0)
+  }
+
+  saga
+}
+
+test "a visit changes no luck, not even that of a sibling in a later life" (seed: Int, story: u8) {
+  plain = played_out(seed, 0)
+  hosted = played_with_guests(seed, story)
+  expect hosted.rng.stand_in() == plain.rng.stand_in()
+  expect hosted.family.people.map(person => (person.name, person.born))
+    == plain.family.people.map(person => (person.name, person.born))
+  expect played_choices(hosted).map(id => hosted.family.events[id].deed)
+    == played_choices(plain).map(id => plain.family.events[id].deed)
+
+  // A visit can give a child a trait or take one away, so these are the choices made in both games.
+  for event in hosted.family.events {
+    same = plain.family.events.first_where(
+      each => each.date == event.date and each.deed.actor == event.deed.actor
+    )
+
+    if same is some(other) { expect other.deed.outcome == event.deed.outcome }
+  }
 }

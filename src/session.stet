@@ -35,6 +35,7 @@ pub fn Session.reply(edit self, line: Str) -> Page {
     "quit" => return @quit()
     "why" => origins.explain(edit page, @saga)
     "family" => kinship.write_tree(edit page, @saga)
+    "invite" => @invite(edit page)
     "help" => {
       explain(edit page)
       @repeat_question(edit page)
@@ -51,6 +52,12 @@ pub fn Session.quit(edit self) -> Page {
   var page = Page()
   @close(edit page)
   page
+}
+
+fn Session.invite(edit self, edit page: Page) {
+  if @saga.refusal() is some(refusal) { return page.paragraph(narration.explain_refusal(refusal)) }
+  @saga.invite()
+  @repeat_question(edit page)
 }
 
 fn Session.continue_story(edit self, edit page: Page) {
@@ -70,7 +77,8 @@ fn Session.answer_count(self) -> Int {
 }
 
 fn Session.prompt(self, edit page: Page) {
-  page.paragraph("Choose 1-{@answer_count()}, or type why, family, help or quit.")
+  invite = if @saga.refusal() is none { "invite, " } else { "" }
+  page.paragraph("Choose 1-{@answer_count()}, or type why, family, {invite}help or quit.")
 }
 
 fn Session.close(self, edit page: Page) {
@@ -90,9 +98,15 @@ fn explain(edit page: Page) {
       + "that costs years of your life, and you may need those to meet your grandchildren."
   )
 
+  page.paragraph(
+    "Your brothers and sisters live by what they learned, too. Once in each life, when the prompt "
+      + "offers it, you can invite one of them to tell your children a story of their own."
+  )
+
   page.gap()
   page.item("  why     ", "where your habits and reluctances come from")
   page.item("  family  ", "who is who, and how old")
+  page.item("  invite  ", "have a brother or sister tell your children a story")
   page.item("  help    ", "this, and the question again")
   page.item("  quit    ", "end the story here, with the memoir so far")
 }

@@ -5,7 +5,7 @@ import sha256
 import time { Date }
 import ./calendar { in_words }
 import ./page { width }
-import ./reading { Answers, birthdays, expect_reads, paragraphs, turns }
+import ./reading { Answers, Turn, birthdays, expect_reads, may_invite, paragraphs, turns }
 
 // Returns what's printed at the start, and then after each answer that was a choice.
 fn pages(seed: Int, answers: [u8]) -> List<Page> {
@@ -119,7 +119,8 @@ test "help gives the ages at which children learn, and then the same question" (
   rules: List<Text> = [
     "~ from 5 to 17 learn ~ most deeply from 7 to 12. ~",
     "~ costs years of your life~",
-    "why ~ family ~ help ~ quit ~",
+    "~ Once in each life~ invite ~",
+    "why ~ family ~ invite ~ help ~ quit ~",
   ]
 
   for turn in turns(seed, answers) { expect_reads(turn.reply("help"), rules + turn.asked) }
@@ -134,6 +135,45 @@ test "a number that isn't on offer is refused, at any question" (seed: Int, answ
   }
 }
 
+fn expect_unchanged(take session: Session, turn: Turn) {
+  expect session.saga.family == turn.before.family and session.saga.lives == turn.before.lives
+  answer = "{turn.answer + 1}"
+  expect paragraphs(session.reply(answer)) == turn.reply(answer)
+}
+
+test "where invite doesn't work, it says why and changes nothing" (seed: Int, answers: Answers) {
+  for turn in turns(seed, answers) {
+    if may_invite(turn.before) { continue }
+    family = turn.before.family
+    life = turn.before.life()
+    reason: Text = if turn.question is :invitation(_, _) {
+      "You are already ~"
+    } else if turn.asked[0].starts_with("The Chair by the Stove") {
+      "~ the grandparent's stories~"
+    } else if family.children(life.person).is_empty() {
+      "You have no child of 5 to 17 ~"
+    } else if not family.events.any(event => life.siblings.has(event.deed.actor)) {
+      "No brother or sister of yours has a story ~"
+    } else {
+      "You have had your visit~"
+    }
+
+    var session = copy turn.session
+    expect_reads(paragraphs(session.reply("invite")), [reason, turn.asked[turn.asked.size - 1]])
+    expect_unchanged(session, turn)
+  }
+}
+
+test "not today brings back the same question, and uses nothing up" (seed: Int, answers: Answers) {
+  for turn in turns(seed, answers) {
+    if not may_invite(turn.before) { continue }
+    var session = copy turn.session
+    _ = session.reply("invite")
+    expect paragraphs(session.reply("{session.answer_count()}")) == turn.asked
+    expect_unchanged(session, turn)
+  }
+}
+
 test "a game opens with its seed, the rules and the founder" (seed: Int) {
   var session = Session(seed)
   opening = paragraphs(session.open())
@@ -145,16 +185,16 @@ test "a game opens with its seed, the rules and the founder" (seed: Int) {
   ]
 
   title: List<Text> = ["IN GRANDFATHER'S SHOES (family {seed})"]
-  expect_reads(opening, title + help[..3] + introduction + help[3..])
+  expect_reads(opening, title + help[..4] + introduction + help[4..])
 }
 
 // Returns all of a game that has to stay as it was before brothers and sisters made choices.
 fn what_has_to_stay(seed: Int) -> Text {
-  var rng = random.new(seed), numbers = [u8(0); 32]
+  var rng = random.new(seed), numbers = [u8(0); 34]
   for edit number in numbers { number = u8(rng.below(256)) }
 
   var texts = List<Text>()
-  for turn in turns(seed, numbers) {
+  for turn in turns(seed, Answers { numbers }) {
     // The question has its date, hint and prices, and the memoir has everyone's dates.
     texts += turn.asked[..turn.asked.size - 1] + turn.reply("quit")
     for lesson in turn.after.family.lessons[turn.before.family.lessons.size..] {
