@@ -32,3 +32,17 @@ test "no anecdote repeats another, and each is a deed and one sentence of its re
   expect results.all(result => result.count(".") == 1 and result.ends_with("."))
   expect (deeds + results).all(text => not scenes.first_person.fill(text).contains("<"))
 }
+
+// A life keeps one estrangement, and the news of it would give away a result that came late.
+test "each life after the first has one quarrel with a sibling, where pride fails at once" {
+  generation = each(0..scripts.size)
+  script = scripts[generation]
+  all_scenes = [script.youth] + script.household.map(scene => scene)
+  expect all_scenes.count(scene => scene.can_estrange) == min(generation, 1)
+  for scene in all_scenes {
+    expect scene.can_estrange == (generation > 0 and scene.setup.contains("<sibling>"))
+    if scene.can_estrange {
+      expect scene.choices.any(choice => choice.way == :pride and choice.ends_badly is :plain(_))
+    }
+  }
+}

@@ -322,3 +322,99 @@ test "at The Brown Shoes only Hazel learns, and the heirs are listed again" with
       .contains(if went_well { "festivity (1 year)" } else { "reserve (1 year)" })
   })
 }
+
+// Returns the numbered answers of the first question in a text.
+fn answers_in(text: Str) -> List<Text> {
+  count = between(text, " Choose 1-", ",").to_int() else panic("the prompt has a number")
+
+  // An age at the end of a price would look like the number of an answer.
+  question = text.cut_text(" Choose 1-").0.replace("when you were ", "when you were aged:")
+  List.filled_by(count, i => between(question, " {i + 1}. ", " {i + 2}. "))
+}
+
+// Returns each story's year and teller, as in "1913 Walter".
+fn tellers(stories: [Text]) -> List<Text> {
+  stories.map(story => "{story.cut(':').0} {story.words().get(3) else "nobody"}")
+}
+
+test "Edith's stories are marked and priced once we're no longer speaking" with scenarios {
+  with_game(() => {
+    six: List<Text> = [
+      "1913 Walter", "1915 Walter", "1916 Edith", "1918 Edith", "1919 Walter", "1920 Edith",
+    ]
+
+    before = answers_in(after_invite(17, "11111112", ""))
+    expect before.size == 7 and tellers(before[..6]) == six
+    expect not before.any(story => story.contains("make it up") or story.contains("[Costs"))
+
+    printed = after_invite(17, "11111112", typed("722") + "invite\n")
+    expect_in_order(printed, ["You and Edith are no longer speaking.", "The Stitching Machine ---"])
+    after = answers_in(between(printed, "A Place at the Table ---", "THE END"))
+    expect after.size == 8 and tellers(after[..7]) == six + ["1922 Edith"]
+    for story in after {
+      expect story.contains(
+        "[You must make it up with Edith first] [Costs 2 years: you'd live to 74, not 76]"
+      ) == story.contains("Your sister Edith")
+      expect story.contains("[Costs") == story.contains("Your sister Edith")
+    }
+  })
+}
+
+test "making it up with Edith is seen first, and overcomes my pride" with scenarios {
+  with_game(() => {
+    printed = after_invite(17, "11111112", typed("722") + "invite\n3\nwhy\n")
+    expect_in_order(printed, [
+      "8. Not today.",
+      "It has taken 2 years off your life.",
+      "* Leo (13), Irene (10) and Frank (7) saw that it worked",
+      "Your sister Edith sits down",
+      "* Leo (13), Irene (10) and Frank (7) heard that",
+      "The Stitching Machine ---",
+      "1. Help him to pack it up again. [Costs 3 years: you'd live to 71, not 74]",
+      "you overcame your pride on 21 February 1926.",
+    ])
+  })
+}
+
+test "After Closing gains the making up as a story, and the heirs have learned" with scenarios {
+  with_game(() => {
+    printed = after_invite(13, "1111111222222", typed("17"))
+    stories = answers_in(printed)
+    expect stories.size == 5 and stories[0].contains("[Costs 2 years: ")
+    expect tellers(stories[..4]) == ["1911 Hugo", "1913 Hugo", "1916 Emil", "1920 Emil"]
+
+    own = answers_in(between(printed, "After Closing ---", "THE END"))
+    expect own.size == 7 and own[6] == "Keep it all to yourself."
+    expect own[5].starts_with("1928: You ") and own[5].contains("made it up with your brother Hugo")
+    expect own[5].ends_with("[It went well, and would teach peacemaking]")
+
+    heirs = answers_in(between(printed, "live next?", "THE END"))
+    for (name, years) in [("Frank", 3), ("Hazel", 4)] {
+      expect heirs.any(
+        heir => heir.starts_with(name) and heir.contains("peacemaking ({years} years)")
+      )
+    }
+
+    expect heirs.any(
+      heir => heir.starts_with("Victor")
+        and not heir.contains("peacemaking")
+        and not heir.contains("pride")
+    )
+  })
+}
+
+test "a thread can begin with making it up, if no lesson had a hold on it" with scenarios {
+  with_game(() => {
+    printed = after_invite(3, "1111111122", typed("116171") + "quit\n")
+    stories = answers_in(printed)
+    expect stories.count(story => story.ends_with("[You must make it up with Walter first]")) == 3
+    expect stories.count(story => story.contains("Albert") and not story.contains("make it up"))
+      == 2
+    expect not stories.any(story => story.contains("[Costs"))
+    expect_in_order(between(printed, "A MEMOIR BY VICTOR", "On Celebrations"), [
+      "Call it peacemaking. On 28 August 1926 I was 13, and was there when my father Otto ",
+      "made it up with his brother Walter",
+      "It began in Alderford, on 28 August 1926",
+    ])
+  })
+}

@@ -1,7 +1,7 @@
 // Tells the player what has happened, and puts the next question.
 import time { Date }
 import ./calendar { in_words }
-import ./family { EventId, Lesson, Motive, PersonId }
+import ./family { Event, EventId, Lesson, Motive, PersonId }
 import ./kinship { relative }
 import ./lives
 import ./names
@@ -10,6 +10,7 @@ import ./page { Page, listed }
 import ./saga { Absence, Dilemma, Evening, News, Question, Refusal, Saga }
 import ./sayings
 import ./scenes { second_person }
+import ./visits
 import ./ways { Theme }
 
 pub fn report(edit page: Page, saga: Saga, all_news: [News]) {
@@ -19,6 +20,7 @@ pub fn report(edit page: Page, saga: Saga, all_news: [News]) {
       :life_began(generation) => introduce(edit page, saga, generation)
       :chose(event) => report_choice(edit page, saga, event)
       :learned(lessons) => report_lessons(edit page, saga, lessons)
+      :estranged(id) => page.paragraph("You and {name(saga, id)} are no longer speaking.")
       :turned(event) => report_sequel(edit page, saga, event)
       :sibling_chose(event) => report_sibling_choice(edit page, saga, event)
       :told(event, date) => page.paragraph(
@@ -88,10 +90,12 @@ fn report_sibling_choice(edit page: Page, saga: Saga, id: EventId) {
 }
 
 fn report_guest(edit page: Page, saga: Saga, id: EventId) {
-  guest = relative(saga, saga.generation(), saga.family.events[id].deed.actor)
+  guest = saga.family.events[id].deed.actor
+  voice = third_person(saga, id)
   page.paragraph(
-    "Your {guest} sits down with the children, and tells what came of it. "
-      + third_person(saga, id).sentence(saga.tales[id].result)
+    "Your {relative(saga, saga.generation(), guest)} sits down with the children, and tells how "
+      + "{saga.family.people[guest].sex.subject} {voice.fill(saga.tales[id].deed)}. "
+      + voice.sentence(saga.tales[id].result)
   )
 }
 
@@ -144,7 +148,7 @@ pub table explain_refusal(refusal: Refusal) -> Str {
 
 fn ask_invitation(edit page: Page, saga: Saga, stories: [EventId]) {
   children = saga.family.children(saga.life().person).map(child => with_age(saga, child))
-  open_scene(edit page, saga, "A Place at the Table")
+  open_scene(edit page, saga, visits.title)
   page.paragraph(
     "There is room for one more chair, and {listed(children)} would all be there to listen. "
       + "Which story should they hear?"
@@ -152,9 +156,14 @@ fn ask_invitation(edit page: Page, saga: Saga, stories: [EventId]) {
 
   page.gap()
   for i, id in stories {
-    year = saga.family.events[id].date.year
-    page.item("  {i + 1}. ", "{year}: Your {origins.deed(saga, saga.generation(), id)}.")
+    Event { date, deed, .. } = saga.family.events[id]
+    page.item("  {i + 1}. ", "{date.year}: Your {origins.deed(saga, saga.generation(), id)}.")
     page.item("     ", describe_teaching(saga, id))
+    if saga.life().estranged != deed.actor { continue }
+
+    page.item("     ", "[You must make it up with {name(saga, deed.actor)} first]")
+    motive = saga.family.motive_for(saga.life().person, :peacemaking)
+    if describe_motive(saga, motive) is some(note) { page.item("     ", note) }
   }
 
   page.item("  {stories.size + 1}. ", "Not today.")

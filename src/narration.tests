@@ -1,7 +1,9 @@
+import ./family { Source }
 import ./ways { Way }
 import ./reading {
-  Answers, Turn, and_list, birthdays, may_invite, by_sex, deed_of_kin, expect_reads, kin, moral,
-  said_of, seemed_to_work, sentence, town_after, true_origin, turns, was_played, years,
+  Answers, Turn, and_list, birthdays, may_invite, not_speaking_to, by_sex, deed_of_kin,
+  expect_reads, kin, moral, said_of, seemed_to_work, sentence, town_after, true_origin, turns,
+  was_played, years,
 }
 
 test "a life's legacy follows how its choices ended" (seed: Int, is_lucky: Bool) {
@@ -150,21 +152,28 @@ table strain_mentions(way: Way) -> Str {
   :festivity   => "smile"
 }
 
+fn what_the_choice_did(turn: Turn) -> List<Text> {
+  Turn { before, after, .. } = turn
+  id = before.family.events.size
+  player = before.life().person
+  paid = before.family.people[player].dies.year - after.family.people[player].dies.year
+  var texts: List<Text> = [to_you(after.result_on(id, before.family.today))]
+  if paid > 0 {
+    strain = strain_mentions(after.family.events[id].deed.way)
+    texts.push("You have overcome it, ~{strain}~. It has taken {years(paid)} off your life.")
+  }
+
+  if not_speaking_to(before) is none and not_speaking_to(after) is some(sibling) {
+    texts.push("You and {after.family.people[sibling].name} are no longer speaking.")
+  }
+
+  texts + what_was_learned(turn, :witnessed)
+}
+
 fn what_the_answer_did(turn: Turn) -> List<Text> {
   Turn { before, after, .. } = turn
   match turn.question {
-    :dilemma(_) => {
-      id = before.family.events.size
-      player = before.life().person
-      paid = before.family.people[player].dies.year - after.family.people[player].dies.year
-      var texts: List<Text> = [to_you(after.result_on(id, before.family.today))]
-      if paid > 0 {
-        strain = strain_mentions(after.family.events[id].deed.way)
-        texts.push("You have overcome it, ~{strain}~. It has taken {years(paid)} off your life.")
-      }
-
-      texts
-    }
+    :dilemma(_) => what_the_choice_did(turn)
     :story(_) => if after.family.tellings.get(before.family.tellings.size) is some(telling) {
       ["You tell what came of it. {to_you(after.result_on(telling.event, telling.date))}"]
     } else {
@@ -172,8 +181,12 @@ fn what_the_answer_did(turn: Turn) -> List<Text> {
     }
     :invitation(stories, _) => {
       id = stories.get(turn.answer) else return []
-      guest = kin(after, after.life().person, after.family.events[id].deed.actor)
-      ["Your {guest} ~ tells what came of it. {result_of_kin(after, id)}"]
+      guest = after.family.events[id].deed.actor
+      teller = after.family.people[guest]
+      deed = said_of(teller.name, by_sex(teller, "her", "his"), after.tales[id].deed)
+      told = "Your {kin(after, after.life().person, guest)} ~ tells how "
+        + "{by_sex(teller, "she", "he")} {deed}. {result_of_kin(after, id)}"
+      if not_speaking_to(before) == guest { what_the_choice_did(turn) + [told] } else { [told] }
     }
     :heir(_) if after.question is none => []
     :heir(children) => {
@@ -186,21 +199,23 @@ fn what_the_answer_did(turn: Turn) -> List<Text> {
   }
 }
 
-fn what_was_learned(turn: Turn) -> Text? {
+// Returns one paragraph, or none if nothing was learned in this way.
+fn what_was_learned(turn: Turn, source: Source) -> List<Text> {
   saga = turn.after
-  lessons = saga.family.lessons[turn.before.family.lessons.size..]
-  first = try lessons.first()
+  lessons =
+    saga.family.lessons[turn.before.family.lessons.size..].filter(each => each.source == source)
+  first = lessons.first() else return []
   expect lessons.all(lesson => lesson.event == first.event and lesson.way == first.way)
 
   children = and_list(lessons.map(lesson => child_today(turn.before, lesson.child)))
-  verb = if turn.question is :dilemma(_) { "saw" } else { "heard" }
+  verb = if source == :witnessed { "saw" } else { "heard" }
   verdict = if seemed_to_work(saga, first) {
     "worked, and will copy it"
   } else {
     "hurt, and will rebel"
   }
 
-  "* {children} {verb} that it {verdict}: {moral(saga, first)}"
+  ["* {children} {verb} that it {verdict}: {moral(saga, first)}"]
 }
 
 // Lists in order all that has happened to the family after a day, as the player would be told it.
@@ -258,8 +273,7 @@ test "an answer is followed by its result, its price, its lessons and all that h
   answers: Answers,
 ) {
   for turn in turns(seed, answers) {
-    var expected = what_the_answer_did(turn)
-    if what_was_learned(turn) is some(text) { expected.push(text) }
+    var expected = what_the_answer_did(turn) + what_was_learned(turn, :told)
     if the_years_between(turn) is some(text) { expected.push(text) }
     expect_reads(turn.followed, expected)
   }
@@ -296,8 +310,12 @@ test "an evening shows who is listening, and what each story would really teach"
       ]
     }
 
-    offers = List.filled_by(5, answer => true_offer(saga, answer)).join(" ")
-    expect_reads(turn.asked, opening + ["{offers} 6. Keep it all to yourself.", prompt(saga, 6)])
+    count = saga.family.events.count(event => event.deed.actor == evening.teller)
+    offers = List.filled_by(count, answer => true_offer(saga, answer)).join(" ")
+    expect_reads(
+      turn.asked,
+      opening + ["{offers} {count + 1}. Keep it all to yourself.", prompt(saga, count + 1)],
+    )
   }
 }
 
@@ -309,9 +327,13 @@ fn true_invitation(saga: Saga, answer: Int, id: EventId) -> Text {
   expect lesson.event == id
 
   verdict = if seemed_to_work(saga, lesson) { "well" } else { "badly" }
-  "{answer + 1}. {saga.family.events[id].date.year}: "
+  offer = "{answer + 1}. {saga.family.events[id].date.year}: "
     + "Your {deed_of_kin(saga, saga.life().person, id)}. "
     + "[It went {verdict}, and would teach {lesson.way.name}]"
+  guest = saga.family.events[id].deed.actor
+  if not_speaking_to(saga) != guest { return offer }
+  "{offer} [You must make it up with {saga.family.people[guest].name} first]"
+    + true_note(saga, answer)
 }
 
 test "an invitation shows all the children, each sibling's story so far, and what it would teach" (

@@ -15,6 +15,9 @@ pub data Answers {
   // How many chances to invite are passed up in each life after the founder's, before `invite` is
   // typed. Each is taken modulo 7, and a life has six chances at most, so 6 means never.
   delays: [u8; 3] = [6, 6, 6],
+  // Making it up seldom comes by chance. This player makes the unlucky choice in each quarrel with
+  // a sibling, and counts chances to invite only once that has estranged them.
+  is_quarrelsome: Bool = false,
 }
 
 // Says whether `invite` should work, going by the family's record.
@@ -52,7 +55,7 @@ pub fn turns(seed: Int, answers: Answers) -> List<Turn> {
   var printed = paragraphs(session.open())
   var chances = [0; 3]
   for drawn in answers.numbers {
-    if may_invite(saga) {
+    if may_invite(saga) and (not answers.is_quarrelsome or not_speaking_to(saga) is not none) {
       life = saga.lives.size - 2
       if chances[life] == Int(answers.delays[life]) % 7 {
         saga.invite()
@@ -66,7 +69,14 @@ pub fn turns(seed: Int, answers: Answers) -> List<Turn> {
     waiting = copy session
     before = copy saga
     asked = copy printed[first_scene(printed)..]
-    answer = Int(drawn) % question.answer_count()
+    answer = if answers.is_quarrelsome
+        and question is :dilemma(dilemma)
+        and dilemma.scene.can_estrange {
+      1 - dilemma.lucky
+    } else {
+      Int(drawn) % question.answer_count()
+    }
+
     saga.answer(answer)
     printed = paragraphs(session.reply("{answer + 1}"))
     followed = copy printed[..first_scene(printed)]
@@ -185,6 +195,23 @@ table moral_of(done: Way, worked: Bool) -> Str {
 // Says whether a choice was a player's, and not a brother's or a sister's.
 pub fn was_played(saga: Saga, event: Event) -> Bool {
   not saga.lives.any(life => life.siblings.has(event.deed.actor))
+}
+
+// Returns the brother or sister to whom the player isn't speaking, going by the words of their
+// deeds.
+pub fn not_speaking_to(saga: Saga) -> PersonId? {
+  if saga.lives.size == 1 { return none }
+  var estranged: PersonId? = none
+  for id, event in saga.family.events {
+    if event.deed.actor != saga.life().person { continue }
+    deed = saga.tales[id].deed
+    sibling = saga.life().siblings.first_where(each => deed.contains(saga.family.people[each].name))
+      else continue
+    if event.deed.way == :pride and not event.deed.outcome.began_well { estranged = sibling }
+    if deed.contains("made it up") { estranged = none }
+  }
+
+  estranged
 }
 
 // Returns the town that the family was living in after this many of its events.

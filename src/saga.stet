@@ -7,6 +7,7 @@ import ./family { Deed, EventId, Family, Lesson, Outcome, Person, PersonId, Sex 
 import ./lives
 import ./names
 import ./scenes { Cast, Scene }
+import ./visits
 import ./ways { Theme }
 
 // When things happen in a life, in years from the year of birth.
@@ -39,6 +40,7 @@ pub data Life {
   siblings: List<PersonId>,
   marriage: Marriage? = none,
   has_had_guest: Bool = false,  // A brother or sister has told the children a story.
+  estranged: PersonId? = none,  // The brother or sister to whom they aren't speaking.
 }
 
 pub fn Life.members(self) -> List<PersonId> {
@@ -55,8 +57,9 @@ pub type Absence = asleep | with_cousin | neighbors | unwell
 pub data Dilemma {
   scene: Scene,
   cast: Cast,
-  lucky: Size,   // The choice that will end well.
-  hinted: Size,  // The choice whose sign is shown.
+  sibling: PersonId,  // The one whom `cast` names.
+  lucky: Size,        // The choice that will end well.
+  hinted: Size,       // The choice whose sign is shown.
   present: List<PersonId>,
   absent: List<(PersonId, Absence)>,
 }
@@ -86,6 +89,7 @@ pub type News =
   | life_began(generation: Int)
   | chose(EventId)
   | learned(List<Lesson>)  // These are from one occasion, so they all go the same way.
+  | estranged(sibling: PersonId)
   | turned(EventId)
   | sibling_chose(EventId)
   | told(EventId, date: Date)
@@ -210,19 +214,22 @@ pub fn Saga.invite(edit self) {
 pub fn Saga.answer(edit self, answer: Int) {
   require @question is some(question) and 0 <= answer < question.answer_count()
 
-  known = @family.lessons.size
   match @question.take() else panic("there's a question") {
     :dilemma(dilemma) => @choose(dilemma, answer)
     :story(evening) => @tell(evening, answer)
     :heir(children) => @hand_over(children[answer], children)
     :invitation(stories, waiting) => {
       if stories.get(answer) is some(story) { @host(story) }
-      @question = waiting
+      @resume(waiting)
     }
   }
 
-  if @family.lessons.size > known { @news.push(:learned(copy @family.lessons[known..])) }
   @advance()
+}
+
+// Reports the lessons that have been learned since there were this many.
+fn Saga.report_lessons(edit self, known: Int) {
+  if @family.lessons.size > known { @news.push(:learned(copy @family.lessons[known..])) }
 }
 
 fn Saga.choose(edit self, dilemma: Dilemma, answer: Int) {
@@ -263,8 +270,16 @@ fn Saga.choose(edit self, dilemma: Dilemma, answer: Int) {
     sequel: sequel.map(text => dilemma.cast.fill(text)),
   })
 
+  known = @family.lessons.size
+
   // allow(slow-guard): it checks three children at most.
   @news.push(:chose(@family.decide(deed)))
+  if dilemma.scene.can_estrange and choice.way == :pride and not ends_well {
+    @lives[@lives.size - 1].estranged = dilemma.sibling
+    @news.push(:estranged(dilemma.sibling))
+  }
+
+  @report_lessons(known)
 }
 
 fn Saga.tell(edit self, evening: Evening, answer: Int) {
@@ -278,19 +293,55 @@ fn Saga.tell(edit self, evening: Evening, answer: Int) {
   }
 
   event = evening.events.get(answer) else return @news.push(:kept_silent)
+  known = @family.lessons.size
 
   // allow(slow-guard): it checks three children at most.
   @family.tell(event, evening.listeners)
   @news.push(:told(event, @family.today))
+  @report_lessons(known)
 }
 
 // Has a brother or sister tell all the player's children one of their own stories.
 fn Saga.host(edit self, story: EventId) {
+  guest = @family.events[story].deed.actor
+  if @life().estranged == guest { @make_up(guest) }
   @lives[@lives.size - 1].has_had_guest = true
+  known = @family.lessons.size
 
   // allow(slow-guard): it checks three children at most.
   @family.tell(story, @family.children(@life().person))
   @news.push(:guest_told(story))
+  @report_lessons(known)
+}
+
+// This is a choice of the player's own, but it draws nothing, so that a visit changes no luck.
+fn Saga.make_up(edit self, sibling: PersonId) {
+  player = @life().person
+  cast = @cast(sibling)
+  @tales.push(Tale {
+    title: visits.title,
+    place: @home(),
+    deed: cast.fill(visits.making_up),
+    result: cast.fill(visits.made_up),
+    sequel: none,
+  })
+
+  witnesses = @family.children(player)
+  deed = Deed { actor: player, way: :peacemaking, witnesses, outcome: Outcome { began_well: true } }
+  known = @family.lessons.size
+
+  // allow(slow-guard): it checks three children at most.
+  @news.push(:chose(@family.decide(deed)))
+  @lives[@lives.size - 1].estranged = none
+  @report_lessons(known)
+}
+
+fn Saga.resume(edit self, take waiting: Question) {
+  match waiting {
+    // Making it up is one more story to tell.
+    :story(evening) => @offer_story(evening.teller, evening.listeners)
+    else => @question = waiting
+  }
 }
 
 fn Saga.hand_over(edit self, heir: PersonId, children: [PersonId]) {
@@ -416,7 +467,7 @@ fn Saga.follow_trait(edit self, sibling: PersonId, theme: Theme, goes_well: Bool
   result = if goes_well { anecdote.went_well } else { anecdote.went_badly }
 
   @tales.push(Tale {
-    title: "{@family.people[sibling].name}'s story",
+    title: visits.story_title(@family.people[sibling].name),
     place: @home(),
     deed: scenes.one_line(anecdote.deed),
     result: scenes.one_line(result),
@@ -424,6 +475,8 @@ fn Saga.follow_trait(edit self, sibling: PersonId, theme: Theme, goes_well: Bool
   })
 
   deed = Deed { actor: sibling, way, witnesses: [], outcome: Outcome { began_well: goes_well } }
+
+  // allow(slow-guard): there are no witnesses to check.
   @news.push(:sibling_chose(@family.decide(deed)))
 }
 
@@ -472,11 +525,12 @@ fn Saga.stage(edit self, scene: Scene) -> Dilemma {
 
   lucky = @rng.below(2)
   hinted = if @rng.below(5) == 0 { 1 - lucky } else { lucky }
-  Dilemma { scene, cast: @cast(), lucky, hinted, present, absent }
+  sibling = @pick(copy @life().siblings)
+  Dilemma { scene, cast: @cast(sibling), sibling, lucky, hinted, present, absent }
 }
 
-fn Saga.cast(edit self) -> Cast {
-  sibling = @family.people[@pick(copy @life().siblings)]
+fn Saga.cast(self, sibling_id: PersonId) -> Cast {
+  sibling = @family.people[sibling_id]
   var blanks: List<(Text, Text)> = [
     ("home", @home()),
     ("sibling", sibling.name),

@@ -1,6 +1,9 @@
-import ./family { Motive, Telling }
+import ./family { Event, Motive, Telling }
 import ./ways { Way }
-import ./reading { Answers, birthdays, by_sex, kin, town_after, true_origin, turns, was_played }
+import ./reading {
+  Answers, Turn, birthdays, by_sex, kin, not_speaking_to, town_after, true_origin, turns,
+  was_played,
+}
 
 // Plays to the end, giving the same answer to every question.
 fn played_out(seed: Int, answer: Int) -> Saga {
@@ -258,10 +261,12 @@ test "people live to every age from 72 to 80 and no other, less what they pay" {
   expect ages.keys().sorted() == [72, 73, 74, 75, 76, 77, 78, 79, 80]
 }
 
+// Returns the players' choices in their scenes.
 fn played_choices(saga: Saga) -> List<EventId> {
   List
     .filled_by(saga.family.events.size, id => EventId(id))
     .filter(id => was_played(saga, saga.family.events[id]))
+    .filter(id => saga.tales[id].title != "A Place at the Table")
 }
 
 test "a player can tell one child, and then all the grandchildren if they're still alive" (
@@ -447,28 +452,67 @@ test "a guest tells all the children, that day, and then the same question waits
     listeners = family.children(turn.before.life().person)
     expect family.tellings[turn.before.family.tellings.size..]
       == [Telling { date: turn.before.family.today, event: story, listeners }]
-    expect family.today == turn.before.family.today and turn.after.question == waiting
+    expect family.today == turn.before.family.today
+
+    // An evening's stories are all of the player's choices, which may now be one more.
+    expect turn.after.question
+      == if waiting is :story(evening) {
+        :story(Evening { ..evening, events: family.choices_of(evening.teller) })
+      } else {
+        waiting
+      }
   }
 }
 
-// Plays the first answer to every question, after inviting for this story wherever that's possible.
-fn played_with_guests(seed: Int, story: Int) -> Saga {
+test "nobody visits while estranged, and making it up is seen by every child to go well" (
+  seed: Int,
+  answers: Answers,
+) {
+  for turn in turns(seed, answers) {
+    Turn { before, after, .. } = turn
+    :invitation(stories, _) = turn.question else continue
+    guest = stories.get(turn.answer).map(story => before.family.events[story].deed.actor)
+    if guest is none or guest != not_speaking_to(before) {
+      expect after.family.events == before.family.events
+      expect after.family.people == before.family.people
+      expect after.life().estranged == not_speaking_to(before)
+      continue
+    }
+
+    player = before.life().person
+    witnesses = before.family.children(player)
+    outcome = Outcome { began_well: true }
+    expect after.family.events[before.family.events.size..] == [
+      Event {
+        date: before.family.today,
+        deed: Deed { actor: player, way: :peacemaking, witnesses, outcome },
+        motive: before.family.motive_for(player, :peacemaking),
+      },
+    ]
+    expect not_speaking_to(after) is none and after.life().estranged is none
+  }
+}
+
+// Gives the same answer to every question, and invites for this story wherever that's possible. The
+// second answer is the proud one, so that player waits to have somebody to make it up with.
+fn played_with_guests(seed: Int, answer: Int, story: Int) -> Saga {
   var saga = Saga(seed)
   while saga.question is not none {
-    if saga.refusal() is none {
+    if saga.refusal() is none and (answer == 0 or saga.life().estranged is not none) {
       saga.invite()
       saga.answer(story % saga.siblings_stories().size)
     }
 
-    saga.answer(0)
+    saga.answer(answer)
   }
 
   saga
 }
 
 test "a visit changes no luck, not even that of a sibling in a later life" (seed: Int, story: u8) {
-  plain = played_out(seed, 0)
-  hosted = played_with_guests(seed, story)
+  answer = each(0, 1)
+  plain = played_out(seed, answer)
+  hosted = played_with_guests(seed, answer, story)
   expect hosted.rng.stand_in() == plain.rng.stand_in()
   expect hosted.family.people.map(person => (person.name, person.born))
     == plain.family.people.map(person => (person.name, person.born))
@@ -478,9 +522,23 @@ test "a visit changes no luck, not even that of a sibling in a later life" (seed
   // A visit can give a child a trait or take one away, so these are the choices made in both games.
   for event in hosted.family.events {
     same = plain.family.events.first_where(
-      each => each.date == event.date and each.deed.actor == event.deed.actor
+      each => each.deed.actor == event.deed.actor
+        and each.date == event.date
+        and each.deed.way.theme == event.deed.way.theme
     )
 
     if same is some(other) { expect other.deed.outcome == event.deed.outcome }
   }
+}
+
+test "Edith's visit teaches peacemaking at depths 2, 3 and 3, and then money at 1, 2 and 2" {
+  var saga = Saga(17)
+  for answer in [0, 0, 0, 0, 0, 0, 0, 1, 1, 1] { saga.answer(answer) }
+  known = saga.family.lessons.size
+  saga.invite()
+  saga.answer(2)
+  learned = saga.family.lessons[known..]
+  expect learned.map(lesson => Int(lesson.depth)) == [2, 3, 3, 1, 2, 2]
+  expect learned[..3].all(lesson => lesson.way == :peacemaking)
+  expect learned[3..].all(lesson => lesson.way.theme == :money)
 }

@@ -27,7 +27,13 @@ pub data Choice {
 }
 
 // Its day of the month is drawn, so its text can't say which day of the week or the year it is.
-pub data Scene { title: Text, month: Int, setup: Text, choices: [Choice; 2] }
+pub data Scene {
+  title: Text,
+  month: Int,
+  setup: Text,
+  choices: [Choice; 2],
+  can_estrange: Bool = false,  // If pride goes badly, the player and <sibling> stop speaking.
+}
 
 // A choice that a brother or sister makes on a birthday, which may be in any season. Its only
 // blanks are <you> and <your>, and it has to leave them free to turn up in the player's scenes.

@@ -163,6 +163,7 @@ const other_career = Scene {
 
 const name_over_door = Scene {
   title: "The Name over the Door",
+  can_estrange: true,
   month: 2,
   setup: """
     Your <kin> <sibling> owns a share of the family name, and has agreed to sell it to a firm that

@@ -166,6 +166,7 @@ const railway = Scene {
 
 const union = Scene {
   title: "The Strike",
+  can_estrange: true,
   month: 1,
   setup: """
     The tanners are on strike, and you have gone on mending boots with last year's leather. Your

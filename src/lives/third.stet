@@ -170,6 +170,7 @@ const new_road = Scene {
 
 const ledger = Scene {
   title: "The Ledger",
+  can_estrange: true,
   month: 11,
   setup: """
     Your <kin> <sibling> has been keeping the shop's books as a favor, and you have just added them
