@@ -418,3 +418,19 @@ test "a thread can begin with making it up, if no lesson had a hold on it" with 
     ])
   })
 }
+
+test "a narrator who saw the making up at 21 doesn't say that he was too young" with scenarios {
+  with_game(() => {
+    printed = after_invite(3, "11111122222222", typed("21"))
+    expect printed.contains("Victor (21)") and printed.contains("A MEMOIR BY VICTOR")
+    expect between(printed, "On Quarrels", "On Celebrations").contains("I was there, but too old")
+  })
+}
+
+test "a narrator who was at the table, aged 1, doesn't say that he missed it" with scenarios {
+  with_game(() => {
+    printed = after_invite(9, "11111111", typed("31111113"))
+    expect printed.contains("Dennis (1, ") and printed.contains("A MEMOIR BY DENNIS")
+    expect between(printed, "On Celebrations", "The Shoes").contains("I was there, but too young")
+  })
+}

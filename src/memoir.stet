@@ -1,4 +1,5 @@
 // The closing memoir, in which the latest heir follows each family trait back to the day it began.
+import time { Date }
 import ./calendar { in_words }
 import ./family { EventId, Leaning, Lesson, PersonId }
 import ./kinship { relative }
@@ -69,19 +70,34 @@ fn write_chapter(edit page: Page, saga: Saga, theme: Theme) {
 
 fn why_no_trait(saga: Saga, theme: Theme) -> Text {
   family = saga.family
+  days = days_present(saga, theme)
   if saga.generation() == 0 {
     "Nobody handed me anything here."
   } else if family.lessons.any(
     lesson => lesson.child == saga.heir() and lesson.way.theme == theme
   ) {
     "I was taught one thing and then its opposite, and so I can please myself."
-  } else if family.events.any(
-    event => event.deed.witnesses.has(saga.heir()) and event.deed.way.theme == theme
-  ) {
+  } else if days.any(day => family.people[saga.heir()].is_too_young(day)) {
     "Here I seem to have been let off. I was there, but too young to understand."
+  } else if not days.is_empty() {
+    "Here I seem to have been let off. I was there, but too old to take it to heart."
   } else {
     "Here I seem to have been let off. Whatever there was to see, I missed it."
   }
+}
+
+// Returns the days on which the narrator saw a choice about a theme, or heard the story of one.
+fn days_present(saga: Saga, theme: Theme) -> List<Date> {
+  family = saga.family
+  seen = family.events.filter(
+    event => event.deed.witnesses.has(saga.heir()) and event.deed.way.theme == theme
+  )
+  heard = family.tellings.filter(
+    telling => telling.listeners.has(saga.heir())
+      and family.events[telling.event].deed.way.theme == theme
+  )
+
+  seen.map(event => event.date) + heard.map(telling => telling.date)
 }
 
 // Says what the narrator has to do with a thread, other than the one behind their own trait.

@@ -53,11 +53,28 @@ test "wherever the game ends, everyone's every trait is named beside the day it 
   }
 }
 
+// Returns the narrator's age each time that they saw or heard something about a theme.
+fn ages_present(saga: Saga, theme: Theme) -> List<Int> {
+  born = saga.family.people[saga.heir()].born
+  var ages = List<Int>()
+  for id, event in saga.family.events {
+    if event.deed.way.theme != theme { continue }
+    if event.deed.witnesses.has(saga.heir()) { ages.push(birthdays(born, event.date)) }
+    for telling in saga.family.tellings {
+      if telling.event == id and telling.listeners.has(saga.heir()) {
+        ages.push(birthdays(born, telling.date))
+      }
+    }
+  }
+
+  ages
+}
+
 fn expect_no_false_denial(saga: Saga, theme: Theme) {
   own_beginnings = saga.family.lessons
     .filter(lesson => lesson.child == saga.heir())
     .map(lesson => in_words(saga.family.events[day_it_began(saga, lesson)].date))
-  seen = saga.family.events.filter(event => event.deed.witnesses.has(saga.heir()))
+  ages = ages_present(saga, theme)
 
   var is_disowned = false
   for text in chapter(saga, theme) {
@@ -66,7 +83,7 @@ fn expect_no_false_denial(saga: Saga, theme: Theme) {
       expect not own_beginnings.any(date => text.contains(", on {date},"))
     }
 
-    if text.contains("I missed it") { expect seen.all(event => event.deed.way.theme != theme) }
+    if text.contains("I missed it") { expect ages.is_empty() }
   }
 }
 
@@ -251,10 +268,10 @@ fn true_chapter(saga: Saga, theme: Theme) -> List<Text> {
     texts.push("Nobody handed me anything here.")
   } else if saga.family.lessons.any(each => each.child == saga.heir() and each.way.theme == theme) {
     texts.push("I was taught one thing and then its opposite, ~")
-  } else if saga.family.events.any(
-    each => each.deed.way.theme == theme and each.deed.witnesses.has(saga.heir())
-  ) {
+  } else if ages_present(saga, theme).any(age => age < 5) {
     texts.push("Here I seem to have been let off. I was there, but too young ~")
+  } else if ages_present(saga, theme).any(age => age > 17) {
+    texts.push("Here I seem to have been let off. I was there, but too old ~")
   } else {
     texts.push("Here I seem to have been let off. ~ I missed it.")
   }
