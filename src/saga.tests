@@ -144,20 +144,63 @@ test "every text of every scene can be filled from the people who are alive then
   }
 }
 
-// A child can witness each household scene, and hear two stories.
-const most_that_can_be_paid = 3 * household_years.size + 2 * 2
+// Returns the deepest that a lesson can go in this year of a parent's life, for a child of that
+// one. The child's birthday may have come by then, or not.
+fn deepest(year: Int, birth_year: Int, plain_depth: Int) -> Int {
+  ages = [year - birth_year - 1, year - birth_year]
+  if ages.any(age => 7 <= age <= 12) {
+    plain_depth + 1
+  } else if ages.any(age => 5 <= age <= 17) {
+    plain_depth
+  } else {
+    0
+  }
+}
 
-test "nobody can pay so much that they die before their part is played" (seed: Int) {
+// A child can witness each household scene, and hear two stories. From the third generation on,
+// they can also witness a making up, and hear a guest.
+fn most_that_can_be_paid(generation: Int) -> Int {
+  totals = birth_years.map(
+    born => household_years.sum(year => deepest(year, born, 2))
+      + deepest(visit_year, born, 1)
+      + deepest(story_year, born, 1)
+  )
+
+  (totals.max() else panic("there are births")) + if generation >= 2 { 3 + 2 } else { 0 }
+}
+
+test "nobody can pay so much that they die before their part is played" {
+  parent = each(0..lives.scripts.size - 1)
+  last_year = shortest_life - most_that_can_be_paid(parent)
+
   // A parent's last part is in the youngest child's youth, whose result can come two years later.
-  expect shortest_life - most_that_can_be_paid > birth_years[2] + youth_year + 2
+  is_in_sequel = lives.scripts[parent + 1].youth.choices.any(
+    choice => [choice.ends_well, choice.ends_badly].any(
+      fate => fate is :turns(_, later) and later.contains("<parent>")
+    )
+  )
 
+  expect last_year > birth_years[2] + youth_year + if is_in_sequel { 2 } else { 0 }
+  expect shortest_life - most_that_can_be_paid(parent + 1) > handover_year
+}
+
+fn expect_payments_within_bounds(saga: Saga) {
+  for generation, life in saga.lives {
+    for id in saga.family.children(life.person) {
+      lessons = saga.family.lessons.filter(lesson => lesson.child == id)
+      paid = saga.family.choices_of(id).sum(event => saga.family.events[event].motive.price())
+      expect paid <= lessons.sum(lesson => lesson.depth) <= most_that_can_be_paid(generation + 1)
+    }
+  }
+}
+
+test "nobody learns or pays more than that, with guests or without" (seed: Int, answers: Answers) {
   var saga = Saga(seed)
   while saga.question is not none { saga.defy() }
-  for id, _ in saga.family.people {
-    lessons = saga.family.lessons.filter(lesson => lesson.child == id)
-    paid = saga.family.choices_of(id).sum(event => saga.family.events[event].motive.price())
-    expect paid <= lessons.sum(lesson => lesson.depth) <= most_that_can_be_paid
-  }
+  expect_payments_within_bounds(saga)
+  expect_payments_within_bounds(
+    (turns(seed, answers).pop() else panic("a game has questions")).after
+  )
 }
 
 test "the result that's told is the one that the children judge" (seed: Int, answers: [Bool; 32]) {

@@ -7,13 +7,13 @@ import ./calendar { in_words }
 import ./page { width }
 import ./reading { Answers, Turn, birthdays, expect_reads, may_invite, paragraphs, turns }
 
-// Returns what's printed at the start, and then after each answer that was a choice.
-fn pages(seed: Int, answers: [u8]) -> List<Page> {
+// Returns what's printed at the start, and then after each answer and each `invite`.
+fn pages(seed: Int, answers: Answers) -> List<Page> {
   var session = Session(seed)
   var printed: List<Page> = [session.open()]
-  for answer in answers {
-    if session.is_over() { break }
-    printed.push(session.reply("{1 + Int(answer) % session.answer_count()}"))
+  for turn in turns(seed, answers) {
+    if turn.question is :invitation(_, _) { printed.push(session.reply("invite")) }
+    printed.push(session.reply("{turn.answer + 1}"))
   }
 
   expect session.is_over()
@@ -46,14 +46,16 @@ fn births_in(memoir: Page) -> Map<Text, Date> {
 
 test "every printed age agrees with the family tree, and the dates run forward" (
   seed: Int,
-  answers: [u8; 32],
+  answers: Answers,
 ) {
   printed = pages(seed, answers)
   births = births_in(printed[printed.size - 1])
   expect births.size == 18
 
   var player = "", today = Date { year: 1, month: 1, day: 1 }, ages_checked = 0
+  var was_at_table = false
   for page in printed[..printed.size - 1] {
+    is_at_table = page.lines.has("A Place at the Table")
     words = words_of(page)
     for i in 0..words.size {
       match words[i..] {
@@ -62,7 +64,9 @@ test "every printed age agrees with the family tree, and the dates run forward" 
           expect date_in(words[i + 3..]) == births.get(name)
         }
         [_, _, _, "you", "are", age, ..] if date_in(words[i..]) is some(date) => {
-          expect today < date
+          // An invitation has the date of the question that waits for it.
+          expect if is_at_table or was_at_table { today == date } else { today < date }
+          was_at_table = is_at_table
           today = date
           expect age.to_int() == birthdays(births[player], today)
           ages_checked += 1
@@ -78,12 +82,12 @@ test "every printed age agrees with the family tree, and the dates run forward" 
   expect ages_checked == printed.size - 1
 }
 
-test "a choice costs exactly the years that were shown beside it" (seed: Int, answers: [u8; 32]) {
+test "a choice costs exactly the years that were shown beside it" (seed: Int, answers: Answers) {
   var session = Session(seed)
   var page = session.open()
-  for answer in answers {
-    if session.is_over() { break }
-    number = 1 + Int(answer) % session.answer_count()
+  for turn in turns(seed, answers) {
+    if turn.question is :invitation(_, _) { page = session.reply("invite") }
+    number = turn.answer + 1
     player = session.saga.life().person
     person = session.saga.family.people[player]
     before = person.age(person.dies)
@@ -97,7 +101,7 @@ test "a choice costs exactly the years that were shown beside it" (seed: Int, an
   }
 }
 
-test "every line fits the page, and no blank is left unfilled" (seed: Int, answers: [u8; 32]) {
+test "every line fits the page, and no blank is left unfilled" (seed: Int, answers: Answers) {
   for page in pages(seed, answers) {
     for line in page.lines { expect line.size <= width and not line.contains("<") }
   }
