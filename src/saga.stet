@@ -127,6 +127,15 @@ pub type Saga {
   claim every id, tale in @tales {
     (tale.sequel is none) == (@family.events[id].deed.outcome.turns is none)
   }
+  // An invitation is only open in a life that hasn't had its guest, and no guest is forgotten.
+  claim if @question is some(:invitation(_, waiting)) {
+    @lives.last()?.has_had_guest == false and waiting is not :invitation(_, _)
+  }
+  claim every method {
+    (old @lives).size <= @lives.size and every i, life in old @lives {
+      if life.has_had_guest { @lives[i].has_had_guest }
+    }
+  }
 
 pub fn Saga.new(seed: Int) -> Saga {
   var rng = random.new(seed)
@@ -219,7 +228,12 @@ pub fn Saga.answer(edit self, answer: Int) {
     :story(evening) => @tell(evening, answer)
     :heir(children) => @hand_over(children[answer], children)
     :invitation(stories, waiting) => {
-      if stories.get(answer) is some(story) { @host(story) }
+      if stories.get(answer) is some(story) {
+        guest = @family.events[story].deed.actor
+        if @life().estranged == guest { @make_up(guest) }
+        @host(story)
+      }
+
       @resume(waiting)
     }
   }
@@ -242,6 +256,14 @@ fn Saga.choose(edit self, dilemma: Dilemma, answer: Int) {
     and event.deed.witnesses == dilemma.present
     and event.deed.outcome.looks_good(event.deed.outcome.turns else event.date)
       == (answer == dilemma.lucky)
+
+  // Pride that ends badly in a quarrel with a sibling estranges them, and no other choice does.
+  spec pride_fails = dilemma.scene.choices[answer].way == :pride and answer != dilemma.lucky
+  claim if dilemma.scene.can_estrange and pride_fails {
+    @life().estranged == dilemma.sibling
+  } else {
+    @life().estranged == (old self).life().estranged
+  }
 
   // Its witnesses can't see a late result yet.
   claim if @family.events.last()?.deed.outcome.turns is some(turns) { @family.today < turns }
@@ -303,8 +325,24 @@ fn Saga.tell(edit self, evening: Evening, answer: Int) {
 
 // Has a brother or sister tell all the player's children one of their own stories.
 fn Saga.host(edit self, story: EventId) {
-  guest = @family.events[story].deed.actor
-  if @life().estranged == guest { @make_up(guest) }
+  proved require @question is none
+
+  // A life has one visit at most, and nobody visits while they and the player aren't speaking.
+  proved require @lives.last() is some(life)
+    and not life.has_had_guest
+    and story < @family.events.size
+    and life.estranged != @family.events[story].deed.actor
+
+  claim @life().has_had_guest
+
+  // All the children hear it. It costs nothing, takes no time and draws no luck.
+  claim @family.tellings.size == (old @family.tellings).size + 1
+  claim @family.tellings.last() is some(telling)
+    and telling.event == story
+    and telling.listeners == (old self).family.children((old self).life().person)
+  claim @family.people == old @family.people and @family.today == old @family.today
+  claim identical(@rng, old @rng)
+
   @lives[@lives.size - 1].has_had_guest = true
   known = @family.lessons.size
 
@@ -314,8 +352,22 @@ fn Saga.host(edit self, story: EventId) {
   @report_lessons(known)
 }
 
-// This is a choice of the player's own, but it draws nothing, so that a visit changes no luck.
 fn Saga.make_up(edit self, sibling: PersonId) {
+  // It's the player's own choice for peacemaking, at its usual price, and every child sees it go
+  // well.
+  spec actor = (old self).life().person
+  claim @family.events.size == (old @family.events).size + 1
+  claim @family.events.last() is some(event)
+    and event.deed.actor == actor
+    and event.deed.way == :peacemaking
+    and event.motive == (old self).family.motive_for(actor, :peacemaking)
+    and event.deed.witnesses == (old self).family.children(actor)
+    and event.deed.outcome == Outcome { began_well: true }
+  claim @life() == Life { ..(old self).life(), estranged: none }
+
+  // It takes no time and draws no luck.
+  claim @family.today == old @family.today and identical(@rng, old @rng)
+
   player = @life().person
   cast = @cast(sibling)
   @tales.push(Tale {
@@ -337,6 +389,8 @@ fn Saga.make_up(edit self, sibling: PersonId) {
 }
 
 fn Saga.resume(edit self, take waiting: Question) {
+  proved require waiting is not :invitation(_, _)
+
   match waiting {
     // Making it up is one more story to tell.
     :story(evening) => @offer_story(evening.teller, evening.listeners)
@@ -461,6 +515,21 @@ spec fn date_of(family: Family, news: News) -> Date? {
 
 // Has a brother or sister act on their trait about a theme, if they have one.
 fn Saga.follow_trait(edit self, sibling: PersonId, theme: Theme, goes_well: Bool) {
+  // They act exactly if they have a trait, and never against it. They pay nothing, no child sees
+  // it, and it has no late result.
+  claim match (old self).family.leaning(sibling, theme) {
+    none => identical(@family, old @family)
+    some(leaning) => @family.events.size == (old @family.events).size + 1
+      and @family.events.last() is some(event)
+      and event.deed.actor == sibling
+      and event.deed.way == leaning.origin.way
+      and event.motive.price() == 0
+      and event.deed.witnesses.is_empty()
+      and event.deed.outcome == Outcome { began_well: goes_well }
+  }
+
+  claim identical(@rng, old @rng)
+
   way = @family.leaning(sibling, theme)?.origin.way else return
   position = @life().siblings.find(sibling) else panic("only the player's siblings are scheduled")
   anecdote = lives.scripts[@lives.size - 1].anecdotes.filter(each => each.way == way)[position]
