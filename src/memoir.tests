@@ -26,11 +26,15 @@ fn expect_every_trait(saga: Saga, memoir: [Text]) {
     for theme in Theme.all {
       origin = true_origin(saga.family.lessons, id, theme) else continue
       date = in_words(saga.family.events[day_it_began(saga, origin)].date)
+
+      // Making it up shares its day with a scene about another theme, so this is just one chapter.
+      heading = memoir.find("On {sentence(theme.name)} ---") else panic("a theme has a chapter")
+      rest = memoir[heading + 1..]
+      end = rest.find_where(text => text.ends_with(" ---")) else panic("The Shoes comes last")
       about_day =
-        memoir.filter(text => text.contains(" began in ") and text.contains(", on {date},"))
+        rest[..end].filter(text => text.contains(" began in ") and text.contains(", on {date},"))
       expect about_day.size == 1
       if id == saga.heir() {
-        heading = memoir.find("On {sentence(theme.name)} ---") else panic("a theme has a chapter")
         expect about_day[0].starts_with("And there the thread ends")
         expect memoir[heading + 1].contains("Call it {origin.way.name}.")
       } else {
@@ -53,6 +57,24 @@ test "wherever the game ends, everyone's every trait is named beside the day it 
   }
 }
 
+test "making it up and the scene that waited for it can each begin a thread on one day" {
+  var numbers = [u8(0); 34]
+  numbers[6] = 14
+  answers = Answers { numbers, delays: [0, 0, 0], is_quarrelsome: true }
+  last = turns(23, answers).pop() else panic("a game has questions")
+  memoir = last.reply("{last.answer + 1}")
+  expect_every_trait(last.after, memoir)
+
+  dates = memoir.filter_map(
+    text => text
+      .cut_text(" began in ").1
+      ?.cut_text(", when ").0
+      .cut_text(", on ").1
+      .map(date => "{date}")
+  )
+  expect Set.of(dates).size < dates.size
+}
+
 // Returns the narrator's age each time that they saw or heard something about a theme.
 fn ages_present(saga: Saga, theme: Theme) -> List<Int> {
   born = saga.family.people[saga.heir()].born
@@ -72,7 +94,7 @@ fn ages_present(saga: Saga, theme: Theme) -> List<Int> {
 
 fn expect_no_false_denial(saga: Saga, theme: Theme) {
   own_beginnings = saga.family.lessons
-    .filter(lesson => lesson.child == saga.heir())
+    .filter(lesson => lesson.child == saga.heir() and lesson.way.theme == theme)
     .map(lesson => in_words(saga.family.events[day_it_began(saga, lesson)].date))
   ages = ages_present(saga, theme)
 
