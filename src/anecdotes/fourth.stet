@@ -36,7 +36,7 @@ pub const anecdotes: List<Anecdote> = [
   Anecdote {
     way: :rootedness,
     deed: "tore up the emigration forms, with the photographs already stuck on",
-    went_well: "The regulars at the corner café had a collection, and put <your> name on a chair.",
+    went_well: "The regulars at the corner pub had a collection, and put <your> name on a chair.",
     went_badly: "The friend who did go sent a color photograph of his swimming pool, by airmail.",
   },
   Anecdote {
