@@ -13,3 +13,8 @@ diff first second
 { head -c 20000000 /dev/zero | tr '\0' '\377'; printf '\n1\n'; } | "$PROGRAM" --seed 1 > out
 grep -q "isn't one of the choices" out
 grep -q "You marry" out
+
+# A player who invites at every question has one guest in each life but the founder's.
+yes "$(printf 'invite\n1')" | "$PROGRAM" --seed 3 > hosted
+grep -q "^THE END" hosted
+test "$(grep -c "^A Place at the Table" hosted)" = 3
