@@ -24,7 +24,8 @@ None.
     memoir as they did before brothers and sisters made choices.
 
 ## Other rules
-- A lesson's depth is 2 if it was witnessed and 1 if it was told, and 1 more from the ages of 7 to 12.
+- A lesson's depth is 2 if it was witnessed and 1 if it was told, and 1 more from the ages of 7 to
+  12.
 - A witness doesn't think again when a late result comes. Only being told the story teaches a
   second lesson.
 - The price of overcoming a reluctance is years of life: a year for each unit of depth by which the
@@ -56,8 +57,8 @@ None.
 - Each brother and sister of the person being played makes one choice for each trait that they hold,
   on a birthday: money at 24, home at 26, quarrels at 28 and celebrations at 30. They follow the
   trait and pay nothing, and no child is watching.
-- It goes well or badly at even odds, from the seed, and has no late result. It never moves my family
-  or counts among my fortunes.
+- It goes well or badly at even odds, from the seed, and has no late result. It never moves my
+  family or counts among my fortunes.
 - It's reported in date order among the births and deaths, with its year, who made it, the deed, the
   result and a tag such as `[rootedness, from The High Water]`. On the day of a scene, a wedding or
   a birth, it comes first.
@@ -71,8 +72,8 @@ None.
   my brothers' and sisters' choices so far, oldest first. "Not today." uses nothing up.
 - All my children hear the story, even one who misses the scene, and learn as from any told story.
   Then the waiting question is asked again, brought up to date. A visit changes no luck.
-- `why` and the memoir follow a thread through an aunt or uncle as through a parent. A tag that would
-  name the scene says "Walter's story".
+- `why` and the memoir follow a thread through an aunt or uncle as through a parent. A tag that
+  would name the scene says "Walter's story".
 - A narrator who learned nothing about a theme, but saw or heard something about it, says that they
   were too young. If that was only from the age of 18, they say that they were too old.
 
@@ -82,6 +83,6 @@ None.
 - Their stories are still listed, marked, and with a price if peacemaking goes against a reluctance
   of mine. Picking one makes it up, before the story is told. There's no other way to make it up, so
   a quarrel after the life's visit lasts.
-- Making it up is a choice of my own for peacemaking, like any other. It costs the price shown, always
-  goes well, and is witnessed by all my children. It counts among my fortunes, I can tell it later,
-  and a thread can pass through it or begin with it. Its scene is A Place at the Table.
+- Making it up is a choice of my own for peacemaking, like any other. It costs the price shown,
+  always goes well, and is witnessed by all my children. It counts among my fortunes, I can tell it
+  later, and a thread can pass through it or begin with it. Its scene is A Place at the Table.
