@@ -1,7 +1,9 @@
 # Notes
 
 ## Open questions about the spec
-None.
+- Should `invite NAME` ask first when it would cost years? The ticket says "straight away", but if
+  we're not speaking, making it up may have a price that only the list shows, and rule 4 says that I
+  pay only a price that I was shown. For now rule 4 wins, and in that case alone the game asks.
 
 ## Rules that must always hold
 1. A child learns only from a day that they witnessed or were told about, at an impressionable age.
@@ -22,6 +24,8 @@ None.
 10. A life has one visit at most, and nobody visits while we're not speaking.
 11. Without `invite`, a seed and its answers give the same people, dates, luck, lessons, prices and
     memoir as they did before brothers and sisters made choices.
+12. A story that I ask for by name teaches exactly what it would have taught from the list.
+13. A refused invitation changes nothing, and uses nothing up.
 
 ## Other rules
 - A lesson's depth is 2 if it was witnessed and 1 if it was told, and 1 more from the ages of 7 to
@@ -76,6 +80,14 @@ None.
   would name the scene says "Walter's story".
 - A narrator who learned nothing about a theme, but saw or heard something about it, says that they
   were too young. If that was only from the age of 18, they say that they were too old.
+
+### `invite NAME`
+- It does what `invite` and the number of that brother's or sister's latest story would do, without
+  the list. Capitals don't matter, and nor do spaces or tabs around the two words.
+- It's refused in one line: first wherever `invite` is, in the same words; then if NAME isn't exactly
+  the given name of a brother or sister of mine; then if they have made no choice yet.
+- If we're not speaking and making it up is free, I make it up straight away. If it would cost years,
+  A Place at the Table opens with just that story, its price and "Not today."
 
 ### Estrangement
 - From the second life on, if I take the proud way with a brother or sister and it goes badly, I'm
