@@ -434,3 +434,126 @@ test "a narrator who was at the table, aged 1, doesn't say that he missed it" wi
     expect between(printed, "On Celebrations", "The Shoes").contains("I was there, but too young")
   })
 }
+
+// Returns what's printed in reply to these lines, up to the memoir.
+fn replies(seed: Int, answers: Str, lines: Str) -> Text {
+  earlier = before_memoir(transcript(seed, answers))
+  before_memoir(transcript(seed, answers, then: lines)).strip_prefix("{earlier} ")
+    else panic("the game begins in the same way")
+}
+
+fn before_memoir(printed: Str) -> Text { printed.cut_text(" IN GRANDFATHER'S SHOES: A MEMOIR").0 }
+
+test "invite Walter has him tell of the charabanc, as his number in the list does" with scenarios {
+  with_game(() => {
+    printed = replies(3, "11111111", "invite Walter\n")
+    expect printed.starts_with("Your brother Walter sits down")
+    expect_in_order(printed, [
+      "charabanc",
+      `* Victor (7) heard that it hurt, and will rebel: "Somebody always pays for the music." `,
+      "The Silver Band ---",
+    ])
+    expect printed.ends_with("Choose 1-2, {without_invite}")
+
+    rest = "1\n".repeat(30)
+    by_name = transcript(3, "11111111", then: "invite Walter\n{rest}")
+    from_list = after_invite(3, "11111111", "4\n{rest}")
+    expect by_name.ends_with(from_list.cut_text(without_invite).1 else panic("the list ends"))
+    expect by_name.contains("A MEMOIR BY") and not by_name.contains("A Place at the Table")
+  })
+}
+
+test "capitals and spaces don't matter, and it's the life's visit" with scenarios {
+  line = each("  INVITE   albert  ", "invite\tALBERT\r")
+  with_game(() => {
+    printed = replies(3, "11111111", "{line}\ninvite Walter\ninvite Nobody\n")
+    expect printed.starts_with("Your brother Albert sits down")
+    expect_in_order(printed, ["gramophone", "* Victor (7) heard that it worked"])
+    refusal = " You have had your visit, and there is only one in each life. Choose 1-2, "
+    expect printed.ends_with("{refusal}{without_invite}".repeat(2))
+  })
+}
+
+test "Edith's latest story is the coal merchant, and then the library book" with scenarios {
+  with_game(() => {
+    expect_in_order(replies(17, "11111112", "invite Edith\n"), [
+      "coal merchant",
+      `* Leo (7) heard that it worked, and will copy it: "Stand up straight, and they back down."`,
+    ])
+    expect_in_order(replies(17, "111111122", "invite Edith\n"), [
+      "library book",
+      "* Leo (9) and Irene (7) heard that it worked",
+      "The best days are the quiet ones.",
+      "The Strike ---",
+      "Leo (9) is ",
+      "Irene (7) is ",
+    ])
+  })
+}
+
+test "Ida can't invite Minna yet, or anyone but a sibling, and Otto still comes" with scenarios {
+  prompt = "Choose 1-2, {with_invite}"
+  var lines = "invite Minna\n", refusals = "Minna has no story to tell. {prompt} "
+  for name in ["Walter", "Barnaby", "Ida", "Ott", "Otto Marlow", "1"] {
+    lines += "invite {name}\n"
+    refusals += "You have no brother or sister of that name. {prompt} "
+  }
+
+  with_game(() => {
+    printed = replies(23, "11111111", "{lines}inviteOtto\ninvite Otto\n")
+    visit = replies(23, "11111111", "invite Otto\n")
+    expect printed == "{refusals}That isn't one of the choices. {prompt} {visit}"
+    expect_in_order(visit, [
+      "Your brother Otto sits down",
+      "steamship ticket",
+      `* Victor (6) heard that it worked, and will copy it: "Stay put, and things come round."`,
+    ])
+  })
+}
+
+test "a name is refused where invite is, and an open list still waits" with scenarios {
+  with_game(() => {
+    expect replies(3, "1".repeat(7), "invite Walter\n")
+      == "You have no child of 5 to 17 to hear a story. Choose 1-2, {without_invite}"
+    expect replies(3, "1".repeat(11), "invite Walter\n")
+      == "This evening is for the grandparent's stories, so nobody else is invited. "
+        + "Choose 1-6, {without_invite}"
+    expect replies(3, "1".repeat(8), "invite\ninvite Walter\n5\n").contains(
+      "{without_invite} You are already deciding whom to invite. "
+        + "Choose 1-6, {without_invite} Your brother Albert sits down"
+    )
+  })
+}
+
+test "at The Brown Shoes, only Hazel learns from Albert's latest story" with scenarios {
+  with_game(() => {
+    printed = replies(3, "1".repeat(14), "invite Albert\n")
+    expect_in_order(printed, ["* Hazel (16) heard", "The Brown Shoes ---"])
+    expect between(printed, "3. Hazel, 16", "Choose").contains("peacemaking (1 year)")
+  })
+}
+
+test "invite Edith shows the price of making it up, before I pay it" with scenarios {
+  with_game(() => {
+    offer = replies(17, "1111111222", "invite Edith\n")
+    expect offer.starts_with("A Place at the Table ---")
+    [story, "Not today."] = answers_in(offer) else panic("her latest story alone is offered")
+    expect story.starts_with("1922: Your sister Edith ")
+    expect story.contains("[Costs 2 years: you'd live to 74, not 76]")
+
+    expect replies(17, "1111111222", "invite Edith\n1\n")
+      .contains("It has taken 2 years off your life.")
+
+    declined = replies(17, "1111111222", "invite Edith\n2\n")
+    expect declined.contains("you'd live to 73, not 76") and declined.ends_with(with_invite)
+  })
+}
+
+test "invite Walter makes it up straight away, if that costs nothing" with scenarios {
+  with_game(() => {
+    printed = replies(3, "111111112211", "invite Walter\n")
+    expect printed.starts_with("There was a long moment on the doorstep")
+    expect_in_order(printed, ["saw that it worked", "Your brother Walter sits down"])
+    expect not printed.contains("off your life")
+  })
+}

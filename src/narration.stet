@@ -137,13 +137,15 @@ pub fn ask(edit page: Page, saga: Saga, question: Question) {
   }
 }
 
-pub table explain_refusal(refusal: Refusal) -> Str {
+pub table explain_refusal(refusal: Refusal) -> Text {
   :elders_evening   => "This evening is for the grandparent's stories, so nobody else is invited."
   :already_inviting => "You are already deciding whom to invite."
   :had_guest        => "You have had your visit, and there is only one in each life."
   :no_listener      => "You have no child of 5 to 17 to hear a story."
   :no_story         => "No brother or sister of yours has a story to tell."
   :over             => "The story is over."
+  :unknown_name     => "You have no brother or sister of that name."
+  :storyless(guest) => "{guest} has no story to tell."
 }
 
 fn ask_invitation(edit page: Page, saga: Saga, stories: [EventId]) {

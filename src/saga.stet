@@ -83,7 +83,15 @@ pub fn Question.answer_count(self) -> Int {
 }
 
 // Why a brother or sister can't be invited now.
-pub type Refusal = elders_evening | already_inviting | had_guest | no_listener | no_story | over
+pub type Refusal =
+  | elders_evening
+  | already_inviting
+  | had_guest
+  | no_listener
+  | no_story
+  | over
+  | unknown_name
+  | storyless(name: Text)
 
 pub type News =
   | life_began(generation: Int)
@@ -219,6 +227,28 @@ pub fn Saga.invite(edit self) {
   @question = :invitation(@siblings_stories(), waiting)
 }
 
+// Has the brother or sister of this name tell their latest story, or returns why they can't. If
+// making it up with them has a price, it only offers that story, so that the player sees the price.
+pub fn Saga.invite_by_name(edit self, name: Str) -> Refusal? {
+  if @refusal() is some(refusal) { return refusal }
+  guest = @sibling_named(name) else return :unknown_name
+  story = @family.choices_of(guest).last() else return :storyless(@family.people[guest].name)
+
+  waiting = @question.take() else panic("there's a question")
+  if @life().estranged == guest and @family.motive_for(@life().person, :peacemaking).price() > 0 {
+    @question = :invitation([story], waiting)
+  } else {
+    @welcome(story)
+    @resume(waiting)
+  }
+
+  none
+}
+
+fn Saga.sibling_named(self, name: Str) -> PersonId? {
+  @life().siblings.first_where(sibling => @family.people[sibling].name.equals_no_case_ascii(name))
+}
+
 // Takes one of the current question's answers, counting from 0, and goes on to the next question.
 pub fn Saga.answer(edit self, answer: Int) {
   require @question is some(question) and 0 <= answer < question.answer_count()
@@ -228,12 +258,7 @@ pub fn Saga.answer(edit self, answer: Int) {
     :story(evening) => @tell(evening, answer)
     :heir(children) => @hand_over(children[answer], children)
     :invitation(stories, waiting) => {
-      if stories.get(answer) is some(story) {
-        guest = @family.events[story].deed.actor
-        if @life().estranged == guest { @make_up(guest) }
-        @host(story)
-      }
-
+      if stories.get(answer) is some(story) { @welcome(story) }
       @resume(waiting)
     }
   }
@@ -321,6 +346,13 @@ fn Saga.tell(edit self, evening: Evening, answer: Int) {
   @family.tell(event, evening.listeners)
   @news.push(:told(event, @family.today))
   @report_lessons(known)
+}
+
+// Has a story's teller come and tell it, after making it up with them if need be.
+fn Saga.welcome(edit self, story: EventId) {
+  guest = @family.events[story].deed.actor
+  if @life().estranged == guest { @make_up(guest) }
+  @host(story)
 }
 
 // Has a brother or sister tell all the player's children one of their own stories.

@@ -31,6 +31,11 @@ pub fn Session.reply(edit self, line: Str) -> Page {
     return page
   }
 
+  if invited_name(word) is some(name) {
+    @invite_by_name(edit page, name)
+    return page
+  }
+
   match word {
     "quit" => return @quit()
     "why" => origins.explain(edit page, @saga)
@@ -58,6 +63,18 @@ fn Session.invite(edit self, edit page: Page) {
   if @saga.refusal() is some(refusal) { return page.paragraph(narration.explain_refusal(refusal)) }
   @saga.invite()
   @repeat_question(edit page)
+}
+
+// Returns all that follows the word `invite`, if anything does. The line is already trimmed.
+fn invited_name(line: Str) -> Str? {
+  if line.words().first() != "invite" or line == "invite" { return none }
+  line.trim_prefix("invite").trim()
+}
+
+fn Session.invite_by_name(edit self, edit page: Page, name: Str) {
+  refusal = @saga.invite_by_name(name) else return @continue_story(edit page)
+  page.paragraph(narration.explain_refusal(refusal))
+  @prompt(edit page)
 }
 
 fn Session.continue_story(edit self, edit page: Page) {
@@ -104,9 +121,10 @@ fn explain(edit page: Page) {
   )
 
   page.gap()
-  page.item("  why     ", "where your habits and reluctances come from")
-  page.item("  family  ", "who is who, and how old")
-  page.item("  invite  ", "have a brother or sister tell your children a story")
-  page.item("  help    ", "this, and the question again")
-  page.item("  quit    ", "end the story here, with the memoir so far")
+  page.item("  why          ", "where your habits and reluctances come from")
+  page.item("  family       ", "who is who, and how old")
+  page.item("  invite       ", "have a brother or sister tell your children a story")
+  page.item("  invite NAME  ", "ask for that person's latest story")
+  page.item("  help         ", "this, and the question again")
+  page.item("  quit         ", "end the story here, with the memoir so far")
 }

@@ -124,7 +124,7 @@ test "help gives the ages at which children learn, and then the same question" (
     "~ from 5 to 17 learn ~ most deeply from 7 to 12. ~",
     "~ costs years of your life~",
     "~ Once in each life~ invite ~",
-    "why ~ family ~ invite ~ help ~ quit ~",
+    "why ~ family ~ invite ~ invite NAME ~ that person's latest story help ~ quit ~",
   ]
 
   for turn in turns(seed, answers) { expect_reads(turn.reply("help"), rules + turn.asked) }
