@@ -4,6 +4,7 @@ import random
 import sha256
 import time { Date }
 import ./calendar { in_words }
+import ./family { PersonId }
 import ./page { width }
 import ./reading { Answers, Turn, birthdays, expect_reads, may_invite, paragraphs, turns }
 
@@ -176,6 +177,99 @@ test "not today brings back the same question, and uses nothing up" (seed: Int, 
     expect paragraphs(session.reply("{session.answer_count()}")) == turn.asked
     expect_unchanged(session, turn)
   }
+}
+
+// Returns why someone can't be invited by name where `invite` works, or none if they can.
+fn true_refusal(saga: Saga, id: PersonId) -> Text? {
+  if not saga.life().siblings.has(id) { return "You have no brother or sister of that name." }
+  if saga.family.events.any(event => event.deed.actor == id) { return none }
+  "{saga.family.people[id].name} has no story to tell."
+}
+
+test "a name that's refused gets its reason and the prompt, and changes nothing" (
+  seed: Int,
+  answers: Answers,
+) {
+  for turn in turns(seed, answers) {
+    var session = copy turn.session
+    for id, person in turn.before.family.people {
+      expected: List<Text> = if may_invite(turn.before) {
+        [true_refusal(turn.before, id) else continue, turn.asked[turn.asked.size - 1]]
+      } else {
+        turn.reply("invite")
+      }
+
+      expect paragraphs(session.reply("invite {person.name}")) == expected
+    }
+
+    expect_unchanged(session, turn)
+  }
+}
+
+// Invites a brother or sister both by name and from the list. Returns whether it had a price.
+fn expect_as_from_list(turn: Turn, name: Str) -> Bool {
+  var listed = copy turn.session, named = copy turn.session
+  list = paragraphs(listed.reply("invite")).join(" ")
+
+  // The list is oldest first, and a story's number and year come before its teller.
+  words = list.words().list()
+  var number = 0
+  for i in 2..words.size {
+    if words[i..] is ["Your", _, teller, ..] and teller == name {
+      number = words[i - 2].trim_chars(".").to_int() else panic("a story has a number")
+    }
+  }
+
+  expected = listed.reply("{number}")
+  has_price = listed.saga.family.people != turn.before.family.people
+  var page = named.reply("invite {name}")
+  if has_price {
+    // Nothing is paid until the price has been shown, and it can still be declined.
+    player = listed.saga.family.people[turn.before.life().person]
+    offer = "1. ~ Your ~ {name} ~ you'd live to {birthdays(player.born, player.dies)}, ~"
+    expect_reads(paragraphs(page), [
+      "A Place at the Table ~",
+      "~",
+      "{offer} 2. Not today.",
+      "Choose 1-2, ~",
+    ])
+
+    var declined = copy named
+    expect paragraphs(declined.reply("2")) == turn.asked
+    expect_unchanged(declined, turn)
+    page = named.reply("1")
+  }
+
+  expect page == expected
+  expect named.saga.family == listed.saga.family and named.saga.lives == listed.saga.lives
+  expect named.reply("1") == listed.reply("1")
+  has_price
+}
+
+// Tries every brother and sister at every chance in a game. Returns how many had a price.
+fn expect_all_as_from_list(seed: Int, answers: Answers) -> Int {
+  var priced = 0
+  for turn in turns(seed, answers) {
+    if not may_invite(turn.before) { continue }
+    for sibling in turn.before.life().siblings {
+      if true_refusal(turn.before, sibling) is not none { continue }
+      if expect_as_from_list(turn, turn.before.family.people[sibling].name) { priced += 1 }
+    }
+  }
+
+  priced
+}
+
+test "a name does what its latest story's number would, and charges no price unseen" (
+  seed: Int,
+  answers: Answers,
+) {
+  _ = expect_all_as_from_list(seed, answers)
+}
+
+test "so it does in quarrelsome games, where making it up sometimes has a price" {
+  answers = Answers { numbers: [1; 34], is_quarrelsome: true }
+  expect List.filled_by(20, seed => expect_all_as_from_list(seed, answers)).sum() > 0
 }
 
 test "a game opens with its seed, the rules and the founder" (seed: Int) {

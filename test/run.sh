@@ -18,3 +18,12 @@ grep -q "You marry" out
 yes "$(printf 'invite\n1')" | "$PROGRAM" --seed 3 > hosted
 grep -q "^THE END" hosted
 test "$(grep -c "^A Place at the Table" hosted)" = 3
+
+# A huge name is nobody's, and any number of spaces can come before a real one.
+{
+  yes 1 | head -n 8
+  printf 'invite '; head -c 20000000 /dev/zero | tr '\0' '\377'; echo
+  printf 'invite'; head -c 20000000 /dev/zero | tr '\0' ' '; echo Walter
+} | "$PROGRAM" --seed 3 > named
+grep -q "^You have no brother or sister of that name" named
+grep -q "^Your brother Walter sits down" named
