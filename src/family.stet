@@ -294,6 +294,11 @@ pub fn Family.choices_of(self, person: PersonId) -> List<EventId> {
     if event.deed.actor == person { result.has(id) }
   }
 
+  // The oldest comes first.
+  claim every i in 0..result.size {
+    every j in 0..i { result[j] < result[i] }
+  }
+
   var choices = List<EventId>()
   for id, event in @events {
     if event.deed.actor == person { choices.push(id) }

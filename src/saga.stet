@@ -230,6 +230,28 @@ pub fn Saga.invite(edit self) {
 // Has the brother or sister of this name tell their latest story, or returns why they can't. If
 // making it up with them has a price, it only offers that story, so that the player sees the price.
 pub fn Saga.invite_by_name(edit self, name: Str) -> Refusal? {
+  // It works exactly where `invite` does, for a brother or sister who has made a choice. A refusal
+  // changes nothing.
+  spec named = (old self).sibling_named(name)
+  claim if (old self).refusal() is some(refusal) {
+    result == refusal
+  } else {
+    (result is none) == (old @family.events).any(event => named == event.deed.actor)
+  }
+
+  claim if result is not none { identical(self, old self) }
+
+  // Unless the story is only offered, all the children hear it, and it's that person's latest.
+  claim if result is none and @question is not some(:invitation(_, _)) {
+    @life().has_had_guest
+      and @family.tellings.last() is some(telling)
+      and telling.listeners == @family.children(@life().person)
+      and (old @family.events).find_last_where(event => named == event.deed.actor) == telling.event
+  }
+
+  // The player hasn't been shown a price, so nobody loses a year.
+  claim every id, person in old @family.people { @family.people[id].dies.year == person.dies.year }
+
   if @refusal() is some(refusal) { return refusal }
   guest = @sibling_named(name) else return :unknown_name
   story = @family.choices_of(guest).last() else return :storyless(@family.people[guest].name)
@@ -350,6 +372,9 @@ fn Saga.tell(edit self, evening: Evening, answer: Int) {
 
 // Has a story's teller come and tell it, after making it up with them if need be.
 fn Saga.welcome(edit self, story: EventId) {
+  proved require @question is none
+  proved require @lives.last() is some(life) and not life.has_had_guest
+
   guest = @family.events[story].deed.actor
   if @life().estranged == guest { @make_up(guest) }
   @host(story)
@@ -396,6 +421,11 @@ fn Saga.make_up(edit self, sibling: PersonId) {
     and event.deed.witnesses == (old self).family.children(actor)
     and event.deed.outcome == Outcome { began_well: true }
   claim @life() == Life { ..(old self).life(), estranged: none }
+
+  // If it's free, nobody loses a year.
+  claim if (old self).family.motive_for(actor, :peacemaking).price() == 0 {
+    every id, person in old @family.people { @family.people[id].dies.year == person.dies.year }
+  }
 
   // It takes no time and draws no luck.
   claim @family.today == old @family.today and identical(@rng, old @rng)
