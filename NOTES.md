@@ -84,10 +84,10 @@
 ### `invite NAME`
 - It does what `invite` and the number of that brother's or sister's latest story would do, without
   the list. Capitals don't matter, and nor do spaces or tabs around the two words.
-- It's refused in one line: first wherever `invite` is, in the same words; then if NAME isn't exactly
-  the given name of a brother or sister of mine; then if they have made no choice yet.
-- If we're not speaking and making it up is free, I make it up straight away. If it would cost years,
-  A Place at the Table opens with just that story, its price and "Not today."
+- It's refused in one line: first wherever `invite` is, in the same words; then if NAME isn't
+  exactly the given name of a brother or sister of mine; then if they have made no choice yet.
+- If we're not speaking and making it up is free, I make it up straight away. If it would cost
+  years, A Place at the Table opens with just that story, its price and "Not today."
 
 ### Estrangement
 - From the second life on, if I take the proud way with a brother or sister and it goes badly, I'm
