@@ -30,3 +30,36 @@ Each digit is one answer.
    for that, and NOTES.md says that each player who lives long enough can tell them a story. With
    `--seed 3` and 1 throughout, Paula pays nothing and is alive at 70, but has no such evening. So a
    price in the last life changes only the dates and words in the memoir.
+
+## 9 January 2027, a second review, at df3fb22
+**No bug found.** I looked where the review above didn't.
+
+### What I tried
+- `why` at every question of 5,000 games, and their memoirs, both at the end and on quitting
+  early. A separate model rebuilt the lessons from the printed news. It agreed on every lesson and
+  "Behind that lies", all 28,754 links of the narrators' threads, and the day that each relative's
+  trait began. The games had 5,822 guests, and 239 quarrels made up. No memoir names a date that's
+  still to come, and no line is too wide or has an unfilled blank.
+- A real terminal: Ctrl-C, Ctrl-D in and between lines, backspace, an arrow key, a pasted game,
+  resizing, stopping and continuing, non-blocking input, and 400 seconds both idle and under Ctrl-S.
+- Good and bad command lines, a full disk, closed input, and a byte-order mark.
+- Resuming a game from its seed and answers. Over 1,000 seeds, six sets of answers each met the same
+  scenes on the same days of the year.
+- Reading each hint against the choice that it points to, and each result against the lines around
+  it: who is watching, and what a listener has been told.
+
+### For the owner to decide
+Each digit is one answer. The three points above still stand.
+1. **Some estrangements can never be made up.** The only way is to pick one of that person's
+   stories, and a brother or sister with no trait never has one. With `--seed 167`, 112221122, Ida
+   and I are no longer speaking. My visit is unused, but the list leaves her out, and `invite Ida`
+   gets "Ida has no story to tell." to the end of the life. NOTES.md says only that a quarrel after
+   the visit lasts. In 24 of 4,348 estrangements, the brother or sister had no story. Nor do
+   `family`, `why` or the memoir ever say that we aren't speaking.
+2. **A result can include a child who was said to be elsewhere.** With `--seed 24`, 111, "Ida (5) is
+   asleep", and then "The whole house sat up waxing thread". She rightly learns nothing, but it
+   reads as if she had been there.
+3. **A story told after its late result leaves out the first result**, which the late one may need.
+   With `--seed 5`, fifteen answers of 1, a 2, and then 1 to the end, the memoir says that Ralph
+   "danced on a river steamer until dawn", and goes on "The owner of the hat had become the buyer".
+   It never mentions a hat elsewhere. The lesson is right.
