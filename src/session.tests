@@ -286,13 +286,37 @@ test "a game opens with its seed, the rules and the founder" (seed: Int) {
   expect_reads(opening, title + help[..4] + introduction + help[4..])
 }
 
-// Returns all of a game that has to stay as it was before brothers and sisters made choices.
-fn what_has_to_stay(seed: Int) -> Text {
+// Plays a game without `invite`, whose answers come from its seed.
+fn fixed_game(seed: Int) -> List<Turn> {
   var rng = random.new(seed), numbers = [u8(0); 34]
   for edit number in numbers { number = u8(rng.below(256)) }
 
+  turns(seed, Answers { numbers })
+}
+
+// Returns a game's luck and its whole record, which has none of its prose.
+fn facts_of(seed: Int) -> Text {
+  played = fixed_game(seed)
+  luck = played.filter_map(turn => {
+    :dilemma(dilemma) = turn.question else return none
+    (dilemma.lucky, dilemma.hinted, dilemma.sibling, dilemma.absent)
+  })
+
+  record = played[played.size - 1].after.family
+  "{luck} {record.today} {record.people} {record.events} {record.tellings} {record.lessons}"
+}
+
+// No rewording changes this digest, so it should never need taking again.
+test "without invite, forty games have the people, dates, luck, lessons and prices they had" {
+  games = List.filled_by(40, seed => facts_of(seed)).join("\n")
+  expect codec.hex(sha256.sha256(games))
+    == "e801fdbfd85665c128a565910bc802a27c9e067b2c5d21f6b0573bc1e91286f7"
+}
+
+// Returns all of a game that has to stay as it was before brothers and sisters made choices.
+fn what_has_to_stay(seed: Int) -> Text {
   var texts = List<Text>()
-  for turn in turns(seed, Answers { numbers }) {
+  for turn in fixed_game(seed) {
     // The question has its date, hint and prices, and the memoir has everyone's dates.
     texts += turn.asked[..turn.asked.size - 1] + turn.reply("quit")
     for lesson in turn.after.family.lessons[turn.before.family.lessons.size..] {
