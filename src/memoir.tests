@@ -1,6 +1,7 @@
 import ./reading {
   Answers, and_list, birthdays, by_sex, day_it_began, deed_of_kin, expect_reads, kin, moral,
-  paragraphs, said_of, seemed_to_work, sentence, town_after, true_origin, true_tree, turns, years,
+  paragraphs, results_by, said_of, seemed_to_work, sentence, town_after, true_origin, true_tree,
+  turns, years,
 }
 
 // Plays until the answers run out or the saga is over.
@@ -191,7 +192,8 @@ fn true_link(saga: Saga, lesson: Lesson) -> Text {
     :told => "told how, back in {event.date.year},"
   }
 
-  seen = true_result(saga, lesson.event, saga.result_on(lesson.event, lesson.date))
+  actor = saga.family.people[event.deed.actor]
+  seen = results_by(saga, lesson.event, lesson.date, actor.name, by_sex(actor, "her", "his"))
   verdict = if seemed_to_work(saga, lesson) { "seemed to work" } else { "hurt" }
   text =
     "On {in_words(lesson.date)} {name} was {birthdays(child.born, lesson.date)}, and was {how} "

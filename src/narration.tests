@@ -2,8 +2,8 @@ import ./family { Source }
 import ./ways { Way }
 import ./reading {
   Answers, Turn, and_list, birthdays, may_invite, not_speaking_to, by_sex, deed_of_kin,
-  expect_reads, kin, moral, said_of, seemed_to_work, sentence, town_after, true_origin, turns,
-  was_played, years,
+  expect_reads, kin, moral, results_by, said_of, seemed_to_work, sentence, town_after, true_origin,
+  turns, was_played, years,
 }
 
 test "a life's legacy follows how its choices ended" (seed: Int, is_lucky: Bool) {
@@ -175,7 +175,7 @@ fn what_the_answer_did(turn: Turn) -> List<Text> {
   match turn.question {
     :dilemma(_) => what_the_choice_did(turn)
     :story(_) => if after.family.tellings.get(before.family.tellings.size) is some(telling) {
-      ["You tell what came of it. {to_you(after.result_on(telling.event, telling.date))}"]
+      ["You tell what came of it. {results_by(after, telling.event, telling.date, "you", "your")}"]
     } else {
       ["You say that nothing ever happened to you, ~"]
     }
@@ -276,6 +276,36 @@ test "an answer is followed by its result, its price, its lessons and all that h
     var expected = what_the_answer_did(turn) + what_was_learned(turn, :told)
     if the_years_between(turn) is some(text) { expected.push(text) }
     expect_reads(turn.followed, expected)
+  }
+}
+
+test "any story that can be told gives every result that has come, and none that hasn't" (
+  seed: Int,
+  answers: Answers,
+) {
+  for turn in turns(seed, answers) {
+    if turn.question is not :story(_) | :invitation(_, _) { continue }
+    for answer in 0..turn.question.answer_count() {
+      var saga = copy turn.before
+      saga.answer(answer)
+      telling = saga.family.tellings.get(turn.before.family.tellings.size) else continue
+      tale = saga.tales[telling.event]
+      deed = saga.family.events[telling.event].deed
+      teller = saga.family.people[deed.actor]
+      (name, possessive): (Text, Text) = if turn.question is :story(_) {
+        ("you", "your")
+      } else {
+        (teller.name, by_sex(teller, "her", "his"))
+      }
+
+      told = turn.reply("{answer + 1}")
+          .first_where(text => text.starts_with("You tell ") or text.contains(" and tells how "))
+        else panic("the story is printed")
+      expect told.contains(sentence(said_of(name, possessive, tale.result)))
+      if tale.sequel is some(sequel) and deed.outcome.turns is some(day) {
+        expect told.contains(sentence(said_of(name, possessive, sequel))) == (day <= telling.date)
+      }
+    }
   }
 }
 

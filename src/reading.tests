@@ -271,6 +271,17 @@ pub fn said_of(name: Str, possessive: Str, text: Str) -> Text {
   text.replace("<you>", name).replace("<your>", possessive)
 }
 
+// Returns all that had come of a choice by a day, as it's said of someone.
+pub fn results_by(saga: Saga, id: EventId, day: Date, name: Str, possessive: Str) -> Text {
+  tale = saga.tales[id]
+  var texts: List<Text> = [tale.result]
+  if saga.family.events[id].deed.outcome.turns is some(late) and not (day < late) {
+    texts += ["It looked different by {late.year}.", tale.sequel else panic("it has words")]
+  }
+
+  texts.map(text => sentence(said_of(name, possessive, text))).join(" ")
+}
+
 // Says who did what, as in "grandfather Josef took the barge".
 pub fn deed_of_kin(saga: Saga, viewer: PersonId, event: EventId) -> Text {
   id = saga.family.events[event].deed.actor
