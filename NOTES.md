@@ -22,16 +22,20 @@
 9. A brother or sister acts once on each trait of their own, never against it, and tells only what
    they have already done.
 10. A life has one visit at most, and nobody visits while we're not speaking.
-11. Without `invite`, a seed and its answers give the same people, dates, luck, lessons, prices and
-    memoir as they did before brothers and sisters made choices.
+11. Without `invite`, a seed and its answers give the same people, dates, luck, lessons and prices
+    from one version to the next, and the same words unless the owner has asked for others.
 12. A story that I ask for by name teaches exactly what it would have taught from the list.
 13. A refused invitation changes nothing, and uses nothing up.
+14. A story that is told gives every result that has come, and none that hasn't.
 
 ## Other rules
 - A lesson's depth is 2 if it was witnessed and 1 if it was told, and 1 more from the ages of 7 to
   12.
 - A witness doesn't think again when a late result comes. Only being told the story teaches a
   second lesson.
+- A story that's told on or after the day of its late result gives the first result, then "It looked
+  different by 1934." with the late result's year, then the late result. So does the memoir's
+  account of that telling. Its listeners judge by the late result.
 - The price of overcoming a reluctance is years of life: a year for each unit of depth by which the
   lessons against a choice outweigh those for it. Lessons that cancel out leave no trait.
 - A trait's origin is the lesson that last tipped the balance to its side, from level or from the

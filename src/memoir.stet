@@ -162,13 +162,12 @@ fn link(saga: Saga, lesson: Lesson) -> Text {
     :told => "was told how, back in {event.date.year}, {deed}."
   }
 
-  text += " {voice.sentence(saga.result_on(lesson.event, lesson.date))} "
+  text += " {origins.results(saga, lesson.event, lesson.date, voice)} "
   verdict = if sayings.is_copy(saga.family, lesson) { "It seemed to work" } else { "It hurt" }
   text += "{verdict}, and {pronoun} drew the moral: {sayings.motto(saga.family, lesson)}"
 
   if event.deed.outcome.turns is some(turns) and lesson.date < turns {
-    sequel = voice.sentence(saga.result_on(lesson.event, turns))
-    text += " It looked different by {turns.year}. {sequel} But the lesson had set."
+    text += " {origins.late_result(saga, lesson.event, voice)} But the lesson had set."
   }
 
   text

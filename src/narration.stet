@@ -24,7 +24,7 @@ pub fn report(edit page: Page, saga: Saga, all_news: [News]) {
       :turned(event) => report_sequel(edit page, saga, event)
       :sibling_chose(event) => report_sibling_choice(edit page, saga, event)
       :told(event, date) => page.paragraph(
-        "You tell what came of it. {second_person.sentence(saga.result_on(event, date))}"
+        "You tell what came of it. {origins.results(saga, event, date, second_person)}"
       )
       :guest_told(event) => report_guest(edit page, saga, event)
       :kept_silent =>

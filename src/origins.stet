@@ -1,4 +1,5 @@
 // Answers "why": each lesson of the player's childhood, and the day that it goes back to.
+import time { Date }
 import ./calendar { in_words }
 import ./family { EventId, Lesson }
 import ./kinship { relative }
@@ -66,6 +67,18 @@ fn recollection(saga: Saga, lesson: Lesson) -> Text {
 pub fn deed(saga: Saga, generation: Int, event: EventId) -> Text {
   actor = relative(saga, generation, saga.family.events[event].deed.actor)
   "{actor} {third_person(saga, event).fill(saga.tales[event].deed)}"
+}
+
+// Tells all that had come of a choice by this day.
+pub fn results(saga: Saga, event: EventId, day: Date, voice: Voice) -> Text {
+  first = voice.sentence(saga.tales[event].result)
+  if not saga.family.events[event].deed.outcome.has_turned(day) { return first }
+  "{first} {late_result(saga, event, voice)}"
+}
+
+pub fn late_result(saga: Saga, event: EventId, voice: Voice) -> Text {
+  turns = saga.family.events[event].deed.outcome.turns else panic("it has a late result")
+  "It looked different by {turns.year}. {voice.sentence(saga.result_on(event, turns))}"
 }
 
 pub fn third_person(saga: Saga, event: EventId) -> Voice {

@@ -313,7 +313,7 @@ test "without invite, forty games have the people, dates, luck, lessons and pric
     == "e801fdbfd85665c128a565910bc802a27c9e067b2c5d21f6b0573bc1e91286f7"
 }
 
-// Returns all of a game that has to stay as it was before brothers and sisters made choices.
+// Returns the words of a game that have to stay as they are.
 fn what_has_to_stay(seed: Int) -> Text {
   var texts = List<Text>()
   for turn in fixed_game(seed) {
@@ -331,9 +331,9 @@ fn what_has_to_stay(seed: Int) -> Text {
   texts.join("\n")
 }
 
-// The digest was taken before that change. Rewording a scene or the memoir changes it too.
+// Rewording a scene or the memoir changes this digest. Take it again only if that was asked for.
 test "without invite, forty games have the people, luck, lessons, prices and memoirs they had" {
   games = List.filled_by(40, seed => what_has_to_stay(seed)).join("\n")
   expect codec.hex(sha256.sha256(games))
-    == "bdadf32ea4b0c63a0c2ea0d8348584e95fdd075c16ce5ebc33fa819c2802b691"
+    == "73ad2e3f6a55478bf4204b00b88c5636748afe499345c5eed807547d63a26204"
 }
