@@ -593,3 +593,58 @@ test "a story told the year before its late result gives only the first" with sc
     ])
   })
 }
+
+const offer_to_ida = "Make it up with Ida, who has no story to tell. "
+  + "[Costs 3 years: you'd live to 76, not 79] "
+  + "It goes against what you took from The Silver Watch when you were 10."
+
+test "I can make it up with Ida, who has no story, for the price in the list" with scenarios {
+  with_game(() => {
+    offers = answers_in(replies(167, "112221122", "invite\n"))
+    expect offers.size == 6 and offers[4..] == [offer_to_ida, "Not today."]
+    expect offers[..4].all(story => story.contains(": Your brother Hugo "))
+
+    printed = replies(167, "112221122", "invite\n5\nwhy\n")
+    expect_in_order(printed, [
+      "There was a long moment on the doorstep, with the children looking on, and then Ida ",
+      "It has taken 3 years off your life.",
+      "* Dennis (9), Ruth (8) and Ralph (5) saw that it worked",
+      "The Silver Band ---",
+      "1. Slip out by the back of the tent. [Costs 2 years: you'd live to 74, not 76]",
+      "Choose 1-2, {without_invite}",
+      "you overcame your pride on 12 July 1924.",
+    ])
+    expect not printed.contains("sits down") and not printed.contains("heard that")
+  })
+}
+
+test "invite Ida lists just that answer, and not today uses nothing up" with scenarios {
+  with_game(() => {
+    expect answers_in(replies(167, "112221122", "invite Ida\n")) == [offer_to_ida, "Not today."]
+
+    rest = "1\n".repeat(30)
+    by_name = replies(167, "112221122", "invite Ida\n1\n{rest}")
+    from_list = replies(167, "112221122", "invite\n5\n{rest}")
+    expect by_name.cut_text(without_invite).1 == from_list.cut_text(without_invite).1
+
+    expect_in_order(replies(167, "112221122", "invite Ida\n2\ninvite\n"), [
+      "The Silver Band ---",
+      "you'd live to 77, not 79",
+      with_invite,
+      "5. {offer_to_ida}",
+    ])
+  })
+}
+
+test "invite Otto makes it up at once, since it's free, and is the life's visit" with scenarios {
+  with_game(() => {
+    printed = replies(22, "111216121121", "invite Otto\ninvite Emil\n")
+    expect printed.starts_with("There was a long moment on the doorstep")
+    expect_in_order(printed, [
+      "* Vera (15), Ruth (13) and Greta (10) saw that it worked",
+      "The Stitching Machine ---",
+      "{without_invite} You have had your visit, and there is only one in each life.",
+    ])
+    expect not printed.contains("A Place at the Table") and not printed.contains("sits down")
+  })
+}

@@ -585,3 +585,15 @@ test "Edith's visit teaches peacemaking at depths 2, 3 and 3, and then money at 
   expect learned[..3].all(lesson => lesson.way == :peacemaking)
   expect learned[3..].all(lesson => lesson.way.theme == :money)
 }
+
+test "making it up with Ida or Otto, who have no story, teaches peacemaking and nothing else" {
+  (seed, answers, name, depths): (Int, Text, Text, List<Int>) =
+    each((167, "112221122", "Ida", [3, 3, 2]), (22, "111216121121", "Otto", [2, 2, 3]))
+  var saga = Saga(seed)
+  for digit in answers.bytes { saga.answer(Int(digit - '1')) }
+  known = saga.family.lessons.size
+  expect saga.invite_by_name(name) is none
+  if saga.question is some(:invitation(_, _)) { saga.answer(0) }
+  expect saga.family.lessons[known..].map(lesson => (lesson.way, Int(lesson.depth)))
+    == depths.map(depth => (Way.peacemaking, depth))
+}
