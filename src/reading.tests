@@ -22,6 +22,12 @@ pub data Answers {
 
 // Says whether `invite` should work, going by the family's record.
 pub fn may_invite(saga: Saga) -> Bool {
+  guest_could_come(saga)
+    and saga.family.events.any(event => saga.life().siblings.has(event.deed.actor))
+}
+
+// Says whether it's the player's own question, with a child to listen and the visit unused.
+pub fn guest_could_come(saga: Saga) -> Bool {
   Life { person: player, siblings, .. } = saga.life()
   family = saga.family
   is_own_question = match saga.question {
@@ -34,7 +40,6 @@ pub fn may_invite(saga: Saga) -> Bool {
     and family.people.any(
       child => child.parent == player and 5 <= birthdays(child.born, family.today) <= 17
     )
-    and family.events.any(event => siblings.has(event.deed.actor))
     and not family.tellings.any(telling => siblings.has(family.events[telling.event].deed.actor))
 }
 
@@ -85,6 +90,25 @@ pub fn turns(seed: Int, answers: Answers) -> List<Turn> {
 
   expect session.is_over() and saga.question is none
   played
+}
+
+// Returns the turns of some games in which the player falls out with a brother or sister who has
+// made no choice, which is too rare to come by chance. In games 60 and 2320, nobody has a story.
+pub fn storyless_quarrels() -> List<Turn> {
+  var played = List<Turn>()
+  for seed in [36, 60, 167, 925, 2320] {
+    game = turns(seed, Answers { numbers: [1; 34] })
+    expect game.any(turn => storyless_quarrel(turn.before) is not none)
+    played += game
+  }
+
+  played
+}
+
+// Returns the brother or sister to whom the player isn't speaking, if they have made no choice.
+pub fn storyless_quarrel(saga: Saga) -> PersonId? {
+  sibling = try not_speaking_to(saga)
+  if saga.family.events.any(event => event.deed.actor == sibling) { none } else { sibling }
 }
 
 // Returns the reply that a player would get by typing this line instead of the answer.

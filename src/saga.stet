@@ -198,8 +198,25 @@ fn Saga.siblings_stories(self) -> List<EventId> {
   @life().siblings.flat_map(sibling => @family.choices_of(sibling)).sorted()
 }
 
+// It's the player's own question, the life's visit is unused, and a child would learn from it.
+spec fn Saga.guest_could_come(self) -> Bool {
+  life = @lives.last() else return false
+  is_own_question = match @question {
+    some(:dilemma(_) | :heir(_)) => true
+    some(:story(evening)) => evening.teller == life.person
+    some(:invitation(_, _)) | none => false
+  }
+
+  is_own_question and not life.has_had_guest and any child in @family.people {
+    child.parent == life.person and 5 <= child.age(@family.today) <= 17
+  }
+}
+
 // Returns none if the player can invite a brother or sister now.
 pub fn Saga.refusal(self) -> Refusal? {
+  // Wherever a guest could come, an estrangement is reason enough.
+  claim if @guest_could_come() and @life().estranged is not none { result is none }
+
   match @question {
     none => return :over
     some(:invitation(_, _)) => return :already_inviting
@@ -222,6 +239,12 @@ pub fn Saga.refusal(self) -> Refusal? {
 // Puts the current question aside, and asks which brother's or sister's story the children hear.
 pub fn Saga.invite(edit self) {
   require @refusal() is none
+
+  // If the player isn't speaking to somebody, one of the answers brings them.
+  claim if (old self).life().estranged is some(sibling) {
+    @question is some(:invitation(stories, _))
+      and stories.any(story => @family.events[story].deed.actor == sibling)
+  }
 
   waiting = @question.take() else panic("there's a question")
   @question = :invitation(@siblings_stories(), waiting)

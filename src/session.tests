@@ -6,7 +6,10 @@ import time { Date }
 import ./calendar { in_words }
 import ./family { PersonId }
 import ./page { width }
-import ./reading { Answers, Turn, birthdays, expect_reads, may_invite, paragraphs, turns }
+import ./reading {
+  Answers, Turn, birthdays, expect_reads, guest_could_come, may_invite, not_speaking_to, paragraphs,
+  storyless_quarrels, turns,
+}
 
 // Returns what's printed at the start, and then after each answer and each `invite`.
 fn pages(seed: Int, answers: Answers) -> List<Page> {
@@ -270,6 +273,54 @@ test "a name does what its latest story's number would, and charges no price uns
 test "so it does in quarrelsome games, where making it up sometimes has a price" {
   answers = Answers { numbers: [1; 34], is_quarrelsome: true }
   expect List.filled_by(20, seed => expect_all_as_from_list(seed, answers)).sum() > 0
+}
+
+// Returns the first of a page's numbered answers that has these words, and its number.
+fn answer_with(page: Page, words: Str) -> (Int, Text)? {
+  var number = 1, rest = page.lines.join("\n")
+  while rest.cut_text("\n  {number}. ").1 is some(from_here) {
+    answer = from_here.cut_text("\n  {number + 1}. ").0.words().list().join(" ")
+    if answer.contains(words) { return (number, answer) }
+    number += 1
+  }
+
+  none
+}
+
+fn lifespan(saga: Saga) -> Int {
+  player = saga.family.people[saga.life().person]
+  birthdays(player.born, player.dies)
+}
+
+// Tries to end any estrangement, both from the list and by name, going by what's printed.
+fn expect_can_make_up(turn: Turn) {
+  sibling = not_speaking_to(turn.before) else return
+  if not guest_could_come(turn.before) { return }
+  expect turn.asked[turn.asked.size - 1].contains(" invite, ")
+
+  name = turn.before.family.people[sibling].name
+  for line in ["invite", "invite {name}"] {
+    var session = copy turn.session, shown: Int? = lifespan(turn.before)
+    if answer_with(session.reply(line), " it up with {name}") is some((number, answer))
+        and session.saga.question is some(:invitation(_, _)) {
+      if answer.cut_text("you'd live to ").1 is some(price) { shown = price.cut(',').0.to_int() }
+      _ = session.reply("{number}")
+    }
+
+    expect not_speaking_to(session.saga) is none and session.saga.life().estranged is none
+    expect lifespan(session.saga) == shown
+  }
+}
+
+test "wherever a guest could come, I can make it up, for the price that I was shown" (
+  seed: Int,
+  answers: Answers,
+) {
+  for turn in turns(seed, Answers { ..answers, is_quarrelsome: true }) { expect_can_make_up(turn) }
+}
+
+test "so I can with somebody who has no story" {
+  for turn in storyless_quarrels() { expect_can_make_up(turn) }
 }
 
 test "a game opens with its seed, the rules and the founder" (seed: Int) {
