@@ -1,9 +1,7 @@
 # Notes
 
 ## Open questions about the spec
-- Should `invite NAME` ask first when it would cost years? The ticket says "straight away", but if
-  we're not speaking, making it up may have a price that only the list shows, and rule 4 says that I
-  pay only a price that I was shown. For now rule 4 wins, and in that case alone the game asks.
+None.
 
 ## Rules that must always hold
 1. A child learns only from a day that they witnessed or were told about, at an impressionable age.
@@ -27,6 +25,7 @@
 12. A story that I ask for by name teaches exactly what it would have taught from the list.
 13. A refused invitation changes nothing, and uses nothing up.
 14. A story that is told gives every result that has come, and none that hasn't.
+15. Wherever a guest could come, I can make up an estrangement, for the price that I was shown.
 
 ## Other rules
 - A lesson's depth is 2 if it was witnessed and 1 if it was told, and 1 more from the ages of 7 to
@@ -74,8 +73,8 @@
 
 ### `invite`
 - It works once in each life, at my own turning points, After Closing and The Brown Shoes, if I have
-  a child of 5 to 17 and there's a story to tell. Only then does the prompt offer it. Otherwise it
-  says why not, and changes nothing.
+  a child of 5 to 17 and there's a story to tell or an estrangement to make up. Only then does the
+  prompt offer it. Otherwise it says why not, and changes nothing.
 - It opens A Place at the Table, on the same date, which names my children with their ages and lists
   my brothers' and sisters' choices so far, oldest first. "Not today." uses nothing up.
 - All my children hear the story, even one who misses the scene, and learn as from any told story.
@@ -89,16 +88,22 @@
 - It does what `invite` and the number of that brother's or sister's latest story would do, without
   the list. Capitals don't matter, and nor do spaces or tabs around the two words.
 - It's refused in one line: first wherever `invite` is, in the same words; then if NAME isn't
-  exactly the given name of a brother or sister of mine; then if they have made no choice yet.
+  exactly the given name of a brother or sister of mine; then if they have made no choice yet and
+  we're speaking.
 - If we're not speaking and making it up is free, I make it up straight away. If it would cost
-  years, A Place at the Table opens with just that story, its price and "Not today."
+  years, and only then, it asks first: A Place at the Table opens with just that story, or the
+  answer that makes it up without one, its price and "Not today."
 
 ### Estrangement
 - From the second life on, if I take the proud way with a brother or sister and it goes badly, I'm
   told that we're no longer speaking.
 - Their stories are still listed, marked, and with a price if peacemaking goes against a reluctance
-  of mine. Picking one makes it up, before the story is told. There's no other way to make it up, so
-  a quarrel after the life's visit lasts.
+  of mine. Picking one makes it up, before the story is told.
+- If they have made no choice yet, the list has one more answer, after the stories and before "Not
+  today.": "Make it up with Ida, who has no story to tell." It has the tag that a marked story would
+  have for its price. Picking it makes it up, tells no story and uses up the life's visit. Then the
+  waiting question is asked again.
+- There's no other way to make it up, so a quarrel after the life's visit lasts.
 - Making it up is a choice of my own for peacemaking, like any other. It costs the price shown,
   always goes well, and is witnessed by all my children. It counts among my fortunes, I can tell it
   later, and a thread can pass through it or begin with it. Its scene is A Place at the Table.

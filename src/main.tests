@@ -329,7 +329,7 @@ fn answers_in(text: Str) -> List<Text> {
 
   // An age at the end of a price would look like the number of an answer.
   question = text.cut_text(" Choose 1-").0.replace("when you were ", "when you were aged:")
-  List.filled_by(count, i => between(question, " {i + 1}. ", " {i + 2}. "))
+  List.filled_by(count, i => between(question, " {i + 1}. ", " {i + 2}. ").replace("aged:", ""))
 }
 
 // Returns each story's year and teller, as in "1913 Walter".
@@ -646,5 +646,15 @@ test "invite Otto makes it up at once, since it's free, and is the life's visit"
       "{without_invite} You have had your visit, and there is only one in each life.",
     ])
     expect not printed.contains("A Place at the Table") and not printed.contains("sits down")
+  })
+}
+
+test "invite is offered for making it up even if nobody has a story" with scenarios {
+  with_game(() => {
+    expect transcript(8606, "111111111", then: "invite\n")
+      .contains("{without_invite} No brother or sister of yours has a story to tell.")
+
+    expect answers_in(after_invite(8606, "1111111112", ""))
+      == ["Make it up with Hugo, who has no story to tell.", "Not today."]
   })
 }

@@ -1,13 +1,13 @@
 // Tells the player what has happened, and puts the next question.
 import time { Date }
 import ./calendar { in_words }
-import ./family { Event, EventId, Lesson, Motive, PersonId }
+import ./family { EventId, Lesson, Motive, PersonId }
 import ./kinship { relative }
 import ./lives
 import ./names
 import ./origins { third_person }
 import ./page { Page, listed }
-import ./saga { Absence, Dilemma, Evening, News, Question, Refusal, Saga }
+import ./saga { Absence, Dilemma, Evening, News, Offer, Question, Refusal, Saga }
 import ./sayings
 import ./scenes { second_person }
 import ./visits
@@ -133,7 +133,7 @@ pub fn ask(edit page: Page, saga: Saga, question: Question) {
     :dilemma(dilemma) => ask_dilemma(edit page, saga, dilemma)
     :story(evening) => ask_story(edit page, saga, evening)
     :heir(children) => ask_heir(edit page, saga, children)
-    :invitation(stories, _) => ask_invitation(edit page, saga, stories)
+    :invitation(offers, _) => ask_invitation(edit page, saga, offers)
   }
 }
 
@@ -148,7 +148,7 @@ pub table explain_refusal(refusal: Refusal) -> Text {
   :storyless(guest) => "{guest} has no story to tell."
 }
 
-fn ask_invitation(edit page: Page, saga: Saga, stories: [EventId]) {
+fn ask_invitation(edit page: Page, saga: Saga, offers: [Offer]) {
   children = saga.family.children(saga.life().person).map(child => with_age(saga, child))
   open_scene(edit page, saga, visits.title)
   page.paragraph(
@@ -157,18 +157,26 @@ fn ask_invitation(edit page: Page, saga: Saga, stories: [EventId]) {
   )
 
   page.gap()
-  for i, id in stories {
-    Event { date, deed, .. } = saga.family.events[id]
-    page.item("  {i + 1}. ", "{date.year}: Your {origins.deed(saga, saga.generation(), id)}.")
-    page.item("     ", describe_teaching(saga, id))
-    if saga.life().estranged != deed.actor { continue }
+  for i, offer in offers {
+    guest = saga.guest(offer)
+    number = "  {i + 1}. "
+    match offer {
+      :story(id) => {
+        year = saga.family.events[id].date.year
+        page.item(number, "{year}: Your {origins.deed(saga, saga.generation(), id)}.")
+        page.item("     ", describe_teaching(saga, id))
+        if saga.life().estranged != guest { continue }
+        page.item("     ", "[You must make it up with {name(saga, guest)} first]")
+      }
+      :making_up(_) =>
+        page.item(number, "Make it up with {name(saga, guest)}, who has no story to tell.")
+    }
 
-    page.item("     ", "[You must make it up with {name(saga, deed.actor)} first]")
     motive = saga.family.motive_for(saga.life().person, :peacemaking)
     if describe_motive(saga, motive) is some(note) { page.item("     ", note) }
   }
 
-  page.item("  {stories.size + 1}. ", "Not today.")
+  page.item("  {offers.size + 1}. ", "Not today.")
 }
 
 fn describe_teaching(saga: Saga, id: EventId) -> Text {

@@ -2,8 +2,8 @@ import ./family { Source }
 import ./ways { Way }
 import ./reading {
   Answers, Turn, and_list, birthdays, may_invite, not_speaking_to, by_sex, deed_of_kin,
-  expect_reads, kin, moral, results_by, said_of, seemed_to_work, sentence, town_after, true_origin,
-  turns, was_played, years,
+  expect_reads, kin, moral, results_by, said_of, seemed_to_work, sentence, storyless_quarrel,
+  storyless_quarrels, town_after, true_origin, turns, was_played, years,
 }
 
 test "a life's legacy follows how its choices ended" (seed: Int, is_lucky: Bool) {
@@ -179,8 +179,9 @@ fn what_the_answer_did(turn: Turn) -> List<Text> {
     } else {
       ["You say that nothing ever happened to you, ~"]
     }
-    :invitation(stories, _) => {
-      id = stories.get(turn.answer) else return []
+    :invitation(offers, _) => {
+      offer = offers.get(turn.answer) else return []
+      :story(id) = offer else return what_the_choice_did(turn)
       guest = after.family.events[id].deed.actor
       teller = after.family.people[guest]
       deed = said_of(teller.name, by_sex(teller, "her", "his"), after.tales[id].deed)
@@ -268,15 +269,17 @@ fn the_years_between(turn: Turn) -> Text? {
   entries.map(entry => "{entry.0.year} {entry.1}").join(" ")
 }
 
+fn expect_true_news(turn: Turn) {
+  var expected = what_the_answer_did(turn) + what_was_learned(turn, :told)
+  if the_years_between(turn) is some(text) { expected.push(text) }
+  expect_reads(turn.followed, expected)
+}
+
 test "an answer is followed by its result, its price, its lessons and all that happened next" (
   seed: Int,
   answers: Answers,
 ) {
-  for turn in turns(seed, answers) {
-    var expected = what_the_answer_did(turn) + what_was_learned(turn, :told)
-    if the_years_between(turn) is some(text) { expected.push(text) }
-    expect_reads(turn.followed, expected)
-  }
+  for turn in turns(seed, answers) { expect_true_news(turn) }
 }
 
 test "any story that can be told gives every result that has come, and none that hasn't" (
@@ -366,26 +369,42 @@ fn true_invitation(saga: Saga, answer: Int, id: EventId) -> Text {
     + true_note(saga, answer)
 }
 
+fn expect_true_list(turn: Turn) {
+  if turn.question is not :invitation(_, _) { return }
+  saga = turn.before
+  children = saga.family.children(saga.life().person).map(child => child_today(saga, child))
+  var offers = List<Text>()
+  for id, event in saga.family.events {
+    if not saga.life().siblings.has(event.deed.actor) { continue }
+    offers.push(true_invitation(saga, offers.size, id))
+  }
+
+  if storyless_quarrel(saga) is some(sibling) {
+    offers.push(
+      "{offers.size + 1}. Make it up with {saga.family.people[sibling].name}, who has no story to "
+        + "tell.{true_note(saga, offers.size)}"
+    )
+  }
+
+  expect_reads(turn.asked, [
+    heading(saga, "A Place at the Table"),
+    "~, and {and_list(children)} would ~",
+    "{offers.join(" ")} {offers.size + 1}. Not today.",
+    prompt(saga, offers.size + 1),
+  ])
+}
+
 test "an invitation shows all the children, each sibling's story so far, and what it would teach" (
   seed: Int,
   answers: Answers,
 ) {
-  for turn in turns(seed, answers) {
-    if turn.question is not :invitation(_, _) { continue }
-    saga = turn.before
-    children = saga.family.children(saga.life().person).map(child => child_today(saga, child))
-    var offers = List<Text>()
-    for id, event in saga.family.events {
-      if not saga.life().siblings.has(event.deed.actor) { continue }
-      offers.push(true_invitation(saga, offers.size, id))
-    }
+  for turn in turns(seed, answers) { expect_true_list(turn) }
+}
 
-    expect_reads(turn.asked, [
-      heading(saga, "A Place at the Table"),
-      "~, and {and_list(children)} would ~",
-      "{offers.join(" ")} {offers.size + 1}. Not today.",
-      prompt(saga, offers.size + 1),
-    ])
+test "making it up with somebody who has no story is listed last, and no story follows it" {
+  for turn in storyless_quarrels() {
+    expect_true_list(turn)
+    expect_true_news(turn)
   }
 }
 

@@ -16,14 +16,15 @@ pub data Answers {
   // typed. Each is taken modulo 7, and a life has six chances at most, so 6 means never.
   delays: [u8; 3] = [6, 6, 6],
   // Making it up seldom comes by chance. This player makes the unlucky choice in each quarrel with
-  // a sibling, and counts chances to invite only once that has estranged them.
+  // a sibling, and counts chances to invite only once that has estranged them. If that sibling has
+  // no story, they take the answer that makes it up.
   is_quarrelsome: Bool = false,
 }
 
 // Says whether `invite` should work, going by the family's record.
 pub fn may_invite(saga: Saga) -> Bool {
-  guest_could_come(saga)
-    and saga.family.events.any(event => saga.life().siblings.has(event.deed.actor))
+  has_story = saga.family.events.any(event => saga.life().siblings.has(event.deed.actor))
+  guest_could_come(saga) and (has_story or not_speaking_to(saga) is not none)
 }
 
 // Says whether it's the player's own question, with a child to listen and the visit unused.
@@ -41,6 +42,7 @@ pub fn guest_could_come(saga: Saga) -> Bool {
       child => child.parent == player and 5 <= birthdays(child.born, family.today) <= 17
     )
     and not family.tellings.any(telling => siblings.has(family.events[telling.event].deed.actor))
+    and not family.choices_of(player).any(id => saga.tales[id].deed.contains("made it up"))
 }
 
 // One question of a game and its answer, both as they were printed and as they were recorded.
@@ -78,6 +80,10 @@ pub fn turns(seed: Int, answers: Answers) -> List<Turn> {
         and question is :dilemma(dilemma)
         and dilemma.scene.can_estrange {
       1 - dilemma.lucky
+    } else if answers.is_quarrelsome
+        and question is :invitation(offers, _)
+        and storyless_quarrel(saga) is not none {
+      offers.size - 1
     } else {
       Int(drawn) % question.answer_count()
     }
@@ -93,13 +99,19 @@ pub fn turns(seed: Int, answers: Answers) -> List<Turn> {
 }
 
 // Returns the turns of some games in which the player falls out with a brother or sister who has
-// made no choice, which is too rare to come by chance. In games 60 and 2320, nobody has a story.
+// made no choice, which is too rare to come by chance. In family 8606, nobody has a story.
+// Each is played without `invite`, and again with it at the first chance after that quarrel.
 pub fn storyless_quarrels() -> List<Turn> {
   var played = List<Turn>()
-  for seed in [36, 60, 167, 925, 2320] {
-    game = turns(seed, Answers { numbers: [1; 34] })
-    expect game.any(turn => storyless_quarrel(turn.before) is not none)
-    played += game
+  for (seed, number) in [(36, 1), (60, 1), (167, 1), (925, 1), (2320, 1), (8606, 0), (8606, 3)] {
+    var answers = Answers { numbers: [u8(number); 34], is_quarrelsome: true }
+    unmended = turns(seed, answers)
+    quarrel = unmended.first_where(turn => storyless_quarrel(turn.before) is not none)
+      else panic("this game has such a quarrel")
+    answers.delays[quarrel.before.lives.size - 2] = 0
+    mended = turns(seed, answers)
+    expect mended.any(turn => turn.question is :invitation(_, _))
+    played += unmended + mended
   }
 
   played

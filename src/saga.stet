@@ -39,7 +39,7 @@ pub data Life {
   person: PersonId,
   siblings: List<PersonId>,
   marriage: Marriage? = none,
-  has_had_guest: Bool = false,  // A brother or sister has told the children a story.
+  has_had_guest: Bool = false,  // A brother or sister has come, with a story or without.
   estranged: PersonId? = none,  // The brother or sister to whom they aren't speaking.
 }
 
@@ -67,18 +67,23 @@ pub data Dilemma {
 // A chance to tell one of `events`, which are the teller's own.
 pub data Evening { teller: PersonId, events: List<EventId>, listeners: List<PersonId> }
 
+// What the player can invite a brother or sister for.
+pub type Offer =
+  | story(EventId)
+  | making_up(sibling: PersonId)  // They aren't speaking, and there's no story to tell.
+
 pub type Question =
   | dilemma(Dilemma)
   | story(Evening)
   | heir(children: List<PersonId>)
-  | invitation(stories: List<EventId>, waiting: Question)  // `waiting` is asked again after it.
+  | invitation(offers: List<Offer>, waiting: Question)  // `waiting` is asked again after it.
 
 pub fn Question.answer_count(self) -> Int {
   match self {
     :dilemma(dilemma) => dilemma.scene.choices.size
     :story(evening) => evening.events.size + 1  // The last answer is to tell nothing.
     :heir(children) => children.size
-    :invitation(stories, _) => stories.size + 1  // The last answer is to invite nobody.
+    :invitation(offers, _) => offers.size + 1  // The last answer is to invite nobody.
   }
 }
 
@@ -198,6 +203,23 @@ fn Saga.siblings_stories(self) -> List<EventId> {
   @life().siblings.flat_map(sibling => @family.choices_of(sibling)).sorted()
 }
 
+pub fn Saga.guest(self, offer: Offer) -> PersonId {
+  match offer {
+    :story(story) => @family.events[story].deed.actor
+    :making_up(sibling) => sibling
+  }
+}
+
+// Returns all the stories, and then a way to make it up if none of them gives one.
+fn Saga.offers(self) -> List<Offer> {
+  var offers = @siblings_stories().map(story => Offer.story(story))
+  if @life().estranged is some(sibling) and not offers.any(offer => @guest(offer) == sibling) {
+    offers.push(:making_up(sibling))
+  }
+
+  offers
+}
+
 // It's the player's own question, the life's visit is unused, and a child would learn from it.
 spec fn Saga.guest_could_come(self) -> Bool {
   life = @lives.last() else return false
@@ -229,45 +251,51 @@ pub fn Saga.refusal(self) -> Refusal? {
     :had_guest
   } else if not children.any(child => @family.people[child].is_impressionable(@family.today)) {
     :no_listener
-  } else if @siblings_stories().is_empty() {
+  } else if @offers().is_empty() {
     :no_story
   } else {
     none
   }
 }
 
-// Puts the current question aside, and asks which brother's or sister's story the children hear.
+// Puts the current question aside, and asks which brother or sister should come, and for what.
 pub fn Saga.invite(edit self) {
   require @refusal() is none
 
   // If the player isn't speaking to somebody, one of the answers brings them.
   claim if (old self).life().estranged is some(sibling) {
-    @question is some(:invitation(stories, _))
-      and stories.any(story => @family.events[story].deed.actor == sibling)
+    @question is some(:invitation(offers, _)) and offers.any(offer => @guest(offer) == sibling)
   }
 
   waiting = @question.take() else panic("there's a question")
-  @question = :invitation(@siblings_stories(), waiting)
+  @question = :invitation(@offers(), waiting)
 }
 
-// Has the brother or sister of this name tell their latest story, or returns why they can't. If
-// making it up with them has a price, it only offers that story, so that the player sees the price.
+// Has the brother or sister of this name come, with their latest story if they have one, or returns
+// why they can't. If making it up with them has a price, it's only offered, so that the player sees
+// the price.
 pub fn Saga.invite_by_name(edit self, name: Str) -> Refusal? {
-  // It works exactly where `invite` does, for a brother or sister who has made a choice. A refusal
-  // changes nothing.
+  // It works exactly where `invite` does, for a brother or sister who has made a choice or to whom
+  // the player isn't speaking. A refusal changes nothing.
   spec named = (old self).sibling_named(name)
+  spec has_story = (old @family.events).any(event => named == event.deed.actor)
+  spec is_estranged = named is not none and named == (old self).life().estranged
   claim if (old self).refusal() is some(refusal) {
     result == refusal
   } else {
-    (result is none) == (old @family.events).any(event => named == event.deed.actor)
+    (result is none) == (has_story or is_estranged)
   }
 
   claim if result is not none { identical(self, old self) }
 
-  // Unless the story is only offered, all the children hear it, and it's that person's latest.
+  // Unless the visit is only offered, it's the life's one, and they're speaking after it.
   claim if result is none and @question is not some(:invitation(_, _)) {
-    @life().has_had_guest
-      and @family.tellings.last() is some(telling)
+    @life().has_had_guest and @life().estranged != named
+  }
+
+  // If they have a story, all the children hear it, and it's their latest.
+  claim if result is none and @question is not some(:invitation(_, _)) and has_story {
+    @family.tellings.last() is some(telling)
       and telling.listeners == @family.children(@life().person)
       and (old @family.events).find_last_where(event => named == event.deed.actor) == telling.event
   }
@@ -277,13 +305,17 @@ pub fn Saga.invite_by_name(edit self, name: Str) -> Refusal? {
 
   if @refusal() is some(refusal) { return refusal }
   guest = @sibling_named(name) else return :unknown_name
-  story = @family.choices_of(guest).last() else return :storyless(@family.people[guest].name)
+  offer: Offer = match @family.choices_of(guest).last() {
+    some(story) => :story(story)
+    none if @life().estranged == guest => :making_up(guest)
+    none => return :storyless(@family.people[guest].name)
+  }
 
   waiting = @question.take() else panic("there's a question")
   if @life().estranged == guest and @family.motive_for(@life().person, :peacemaking).price() > 0 {
-    @question = :invitation([story], waiting)
+    @question = :invitation([offer], waiting)
   } else {
-    @welcome(story)
+    @welcome(offer)
     @resume(waiting)
   }
 
@@ -302,8 +334,8 @@ pub fn Saga.answer(edit self, answer: Int) {
     :dilemma(dilemma) => @choose(dilemma, answer)
     :story(evening) => @tell(evening, answer)
     :heir(children) => @hand_over(children[answer], children)
-    :invitation(stories, waiting) => {
-      if stories.get(answer) is some(story) { @welcome(story) }
+    :invitation(offers, waiting) => {
+      if offers.get(answer) is some(offer) { @welcome(offer) }
       @resume(waiting)
     }
   }
@@ -393,14 +425,21 @@ fn Saga.tell(edit self, evening: Evening, answer: Int) {
   @report_lessons(known)
 }
 
-// Has a story's teller come and tell it, after making it up with them if need be.
-fn Saga.welcome(edit self, story: EventId) {
+// Has a brother or sister come and tell any story, after making it up with them if need be.
+fn Saga.welcome(edit self, offer: Offer) {
   proved require @question is none
   proved require @lives.last() is some(life) and not life.has_had_guest
 
-  guest = @family.events[story].deed.actor
+  // With a story or without, it's the life's visit, and they're speaking after it.
+  claim @life().has_had_guest and @life().estranged != (old self).guest(offer)
+  claim if offer is :making_up(_) { @family.tellings == old @family.tellings }
+
+  guest = @guest(offer)
   if @life().estranged == guest { @make_up(guest) }
-  @host(story)
+  match offer {
+    :story(story) => @host(story)
+    :making_up(_) => @lives[@lives.size - 1].has_had_guest = true
+  }
 }
 
 // Has a brother or sister tell all the player's children one of their own stories.

@@ -489,12 +489,16 @@ test "a guest tells all the children, that day, and then the same question waits
   answers: Answers,
 ) {
   for turn in turns(seed, answers) {
-    :invitation(stories, waiting) = turn.question else continue
-    story = stories.get(turn.answer) else continue
+    :invitation(offers, waiting) = turn.question else continue
+    offer = offers.get(turn.answer) else continue
     family = turn.after.family
     listeners = family.children(turn.before.life().person)
-    expect family.tellings[turn.before.family.tellings.size..]
-      == [Telling { date: turn.before.family.today, event: story, listeners }]
+    told: List<Telling> = match offer {
+      :story(event) => [Telling { date: turn.before.family.today, event, listeners }]
+      :making_up(_) => []
+    }
+
+    expect family.tellings[turn.before.family.tellings.size..] == told
     expect family.today == turn.before.family.today
 
     // An evening's stories are all of the player's choices, which may now be one more.
@@ -513,8 +517,8 @@ test "nobody visits while estranged, and making it up is seen by every child to 
 ) {
   for turn in turns(seed, answers) {
     Turn { before, after, .. } = turn
-    :invitation(stories, _) = turn.question else continue
-    guest = stories.get(turn.answer).map(story => before.family.events[story].deed.actor)
+    :invitation(offers, _) = turn.question else continue
+    guest = offers.get(turn.answer).map(offer => before.guest(offer))
     if guest is none or guest != not_speaking_to(before) {
       expect after.family.events == before.family.events
       expect after.family.people == before.family.people
@@ -543,7 +547,7 @@ fn played_with_guests(seed: Int, answer: Int, story: Int) -> Saga {
   while saga.question is not none {
     if saga.refusal() is none and (answer == 0 or saga.life().estranged is not none) {
       saga.invite()
-      saga.answer(story % saga.siblings_stories().size)
+      saga.answer(story % saga.offers().size)
     }
 
     saga.answer(answer)

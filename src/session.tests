@@ -160,7 +160,7 @@ test "where invite doesn't work, it says why and changes nothing" (seed: Int, an
       "~ the grandparent's stories~"
     } else if family.children(life.person).is_empty() {
       "You have no child of 5 to 17 ~"
-    } else if not family.events.any(event => life.siblings.has(event.deed.actor)) {
+    } else if guest_could_come(turn.before) {
       "No brother or sister of yours has a story ~"
     } else {
       "You have had your visit~"
@@ -186,6 +186,7 @@ test "not today brings back the same question, and uses nothing up" (seed: Int, 
 fn true_refusal(saga: Saga, id: PersonId) -> Text? {
   if not saga.life().siblings.has(id) { return "You have no brother or sister of that name." }
   if saga.family.events.any(event => event.deed.actor == id) { return none }
+  if not_speaking_to(saga) == id { return none }
   "{saga.family.people[id].name} has no story to tell."
 }
 
@@ -216,10 +217,13 @@ fn expect_as_from_list(turn: Turn, name: Str) -> Bool {
 
   // The list is oldest first, and a story's number and year come before its teller.
   words = list.words().list()
-  var number = 0
+  var number = 0, wording = "~ Your ~ {name}"
   for i in 2..words.size {
     if words[i..] is ["Your", _, teller, ..] and teller == name {
       number = words[i - 2].trim_chars(".").to_int() else panic("a story has a number")
+    } else if words[i..] is ["Make", "it", "up", "with", guest, ..] and guest == "{name}," {
+      number = words[i - 1].trim_chars(".").to_int() else panic("an answer has a number")
+      wording = "Make it up with {name},"
     }
   }
 
@@ -229,7 +233,7 @@ fn expect_as_from_list(turn: Turn, name: Str) -> Bool {
   if has_price {
     // Nothing is paid until the price has been shown, and it can still be declined.
     player = listed.saga.family.people[turn.before.life().person]
-    offer = "1. ~ Your ~ {name} ~ you'd live to {birthdays(player.born, player.dies)}, ~"
+    offer = "1. {wording} ~ you'd live to {birthdays(player.born, player.dies)}, ~"
     expect_reads(paragraphs(page), [
       "A Place at the Table ~",
       "~",
@@ -249,10 +253,10 @@ fn expect_as_from_list(turn: Turn, name: Str) -> Bool {
   has_price
 }
 
-// Tries every brother and sister at every chance in a game. Returns how many had a price.
-fn expect_all_as_from_list(seed: Int, answers: Answers) -> Int {
+// Tries every brother and sister at every chance. Returns how many had a price.
+fn expect_all_as_from_list(played: [Turn]) -> Int {
   var priced = 0
-  for turn in turns(seed, answers) {
+  for turn in played {
     if not may_invite(turn.before) { continue }
     for sibling in turn.before.life().siblings {
       if true_refusal(turn.before, sibling) is not none { continue }
@@ -267,12 +271,16 @@ test "a name does what its latest story's number would, and charges no price uns
   seed: Int,
   answers: Answers,
 ) {
-  _ = expect_all_as_from_list(seed, answers)
+  _ = expect_all_as_from_list(turns(seed, answers))
 }
 
 test "so it does in quarrelsome games, where making it up sometimes has a price" {
   answers = Answers { numbers: [1; 34], is_quarrelsome: true }
-  expect List.filled_by(20, seed => expect_all_as_from_list(seed, answers)).sum() > 0
+  expect List.filled_by(20, seed => expect_all_as_from_list(turns(seed, answers))).sum() > 0
+}
+
+test "and the name of somebody with no story does what the answer that makes it up would" {
+  expect expect_all_as_from_list(storyless_quarrels()) > 0
 }
 
 // Returns the first of a page's numbered answers that has these words, and its number.
