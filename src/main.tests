@@ -658,3 +658,18 @@ test "invite is offered for making it up even if nobody has a story" with scenar
       == ["Make it up with Hugo, who has no story to tell.", "Not today."]
   })
 }
+
+test "the reunion doesn't gather Paula, to whom I'm not speaking" with scenarios {
+  with_game(() => {
+    printed = transcript(25, "21122121221515312122511222" + "6111")
+    expect_in_order(printed, [
+      "You and Paula are no longer speaking.",
+      "After Closing ---",
+      "4. 1986: You hired a hall and held the great family reunion. [",
+    ])
+
+    memoir = between(printed, "A MEMOIR BY KATE", "THE END")
+    expect memoir.contains("hired a hall and held the great family reunion")
+    expect not memoir.contains("every living relation")
+  })
+}
