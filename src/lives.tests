@@ -1,0 +1,42 @@
+// These tests hold the scenes' deeds and results to who could have been there.
+import ./scenes { Scene, one_line }
+
+// Returns every deed and result of a scene, each on one line.
+fn deeds_and_results(scene: Scene) -> List<Text> {
+  var texts = List<Text>()
+  for choice in scene.choices {
+    texts.push(choice.deed)
+    for fate in [choice.ends_well, choice.ends_badly] {
+      (first, later) = fate.results()
+      texts.push(first)
+      if later is some(text) { texts.push(text) }
+    }
+  }
+
+  texts.map(text => one_line(text))
+}
+
+fn has_any_word(text: Str, words: Str) -> Bool {
+  text.lower_ascii()
+    .split_in(ascii_set_where(c => not c.is_letter()))
+    .any(word => words.words().has(word))
+}
+
+// These are as in the scenes' blanks, or in plain words.
+const sibling_words = """
+  sibling siblings kin brother brothers sister sisters aunt aunts uncle uncles relation relations
+  relative relatives
+  """
+
+// A life's household scenes come in any order, so any of the others may follow the quarrel.
+test "a scene that can come during an estrangement has no brother or sister take part" {
+  var texts = List<Text>()
+  for script in scripts.filter(script => script.household.any(scene => scene.can_estrange)) {
+    for scene in script.household.filter(scene => not scene.can_estrange) {
+      texts += deeds_and_results(scene)
+    }
+  }
+
+  expect not texts.is_empty()
+  expect texts.filter(text => has_any_word(text, sibling_words)) == []
+}
