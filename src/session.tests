@@ -394,5 +394,5 @@ fn what_has_to_stay(seed: Int) -> Text {
 test "without invite, forty games have the people, luck, lessons, prices and memoirs they had" {
   games = List.filled_by(40, seed => what_has_to_stay(seed)).join("\n")
   expect codec.hex(sha256.sha256(games))
-    == "73ad2e3f6a55478bf4204b00b88c5636748afe499345c5eed807547d63a26204"
+    == "28eb54f8a0d8ebacb216c0f5a258c2a11956e06e718dbf88fd188fb382bc6987"
 }

@@ -233,7 +233,7 @@ const reunion = Scene {
     Choice {
       way: :festivity,
       label: "Book the hall.",
-      deed: "hired a hall and gathered every living relation in it",
+      deed: "hired a hall and held the great family reunion",
       sign: """
         The oldest of the cousins has written, in pencil, that she would like to see everyone once
         more.
