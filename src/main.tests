@@ -673,3 +673,23 @@ test "the reunion doesn't gather Paula, to whom I'm not speaking" with scenarios
     expect not memoir.contains("every living relation")
   })
 }
+
+// Each case has the child who's elsewhere, words that would count them in, and the lesson.
+test "a result doesn't count in a child who was elsewhere" with scenarios {
+  (seed, answers, absence, sweeping, lesson): (Int, Text, Text, Text, Text?) = each(
+    (117, "11", "Edith (5) is in bed", "whole house", "Olive (7) saw that it worked"),
+    (40, "211212222", "understand) is asleep", "the family", "Hazel (6) saw that it worked"),
+    (8, "12211611111414222", "understand) is asleep", "everyone", "Colin (7) saw that it worked"),
+    (58, "11111422222523311", "Neil (5) is at", "the family", "Paula (7) saw that it hurt"),
+    (28, "111116221114123111211122", "Ben (7) is asleep", "everyone", none),
+    (190, "112212221116153122216321", "Holly (6) is", "everyone", "Adam (5) saw that it worked"),
+  )
+
+  with_game(() => {
+    [.., question, reply, _] =
+      transcript(seed, answers).split_text("Choose 1-") else panic("another question follows")
+    followed = reply.cut_text(" ---").0
+    expect question.contains(absence) and not followed.lower_ascii().contains(sweeping)
+    expect followed.cut_text(" * ").1.map(text => "{text.cut(',').0}") == lesson
+  })
+}
