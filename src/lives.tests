@@ -40,3 +40,36 @@ test "a scene that can come during an estrangement has no brother or sister take
   expect not texts.is_empty()
   expect texts.filter(text => has_any_word(text, sibling_words)) == []
 }
+
+// Any of these could take in the whole household.
+const sweeping_phrases: List<Text> = [
+  "everyone", "everybody", "every living", "whole", "entire", "family", "household", "child",
+  "all round", "all of", "all three", "they all", "<you> all",
+]
+
+// Each of these has been read in its place, and doesn't say that the household took part.
+const harmless_phrases: List<Text> = [
+  "a whole calfskin",
+  "in front of the whole table",  // A child who's elsewhere isn't at it.
+  "no family to send for",
+  "calling the family too grand",
+  "the family name",
+  "the easiest family dinner",
+  "the great family reunion",
+  "had gone round the family",
+]
+
+fn is_sweeping(text: Str) -> Bool {
+  var rest = text.lower_ascii()
+  for phrase in harmless_phrases { rest = rest.replace(phrase, "") }
+  sweeping_phrases.any(phrase => rest.contains(phrase))
+}
+
+// No child is born by the youth's scene, and none can miss one about moving house.
+test "no deed or result of a scene that a child can miss has all the household take part" {
+  texts = scripts
+    .flat_map(script => script.household.filter(scene => scene.choices[0].way.theme != :home))
+    .flat_map(scene => deeds_and_results(scene))
+  expect harmless_phrases.all(phrase => texts.any(text => text.contains(phrase)))
+  expect texts.filter(text => is_sweeping(text)) == []
+}
