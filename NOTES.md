@@ -50,7 +50,8 @@ None.
   if there is one, comes within two years.
 - One of the two choices in a scene ends well, at even odds, and the hint points to it four times
   in five.
-- A child misses one scene in four, but never one about moving house.
+- A child misses one scene in four, but never one about moving house. In a scene that a child can
+  miss, no deed or result says that all the household took part.
 - People tell only their own choices. Each player can tell one to one child, and one to all the
   grandchildren if they live until that winter. A brother or sister tells one only when invited.
 - On the grandparent's evening, `why` is still about the person whose life is being played. On that
@@ -104,6 +105,7 @@ None.
   have for its price. Picking it makes it up, tells no story and uses up the life's visit. Then the
   waiting question is asked again.
 - There's no other way to make it up, so a quarrel after the life's visit lasts.
+- In a scene that can come while we're not speaking, no deed or result says that they took part.
 - Making it up is a choice of my own for peacemaking, like any other. It costs the price shown,
   always goes well, and is witnessed by all my children. It counts among my fortunes, I can tell it
   later, and a thread can pass through it or begin with it. Its scene is A Place at the Table.

@@ -394,5 +394,5 @@ fn what_has_to_stay(seed: Int) -> Text {
 test "without invite, forty games have the people, luck, lessons, prices and memoirs they had" {
   games = List.filled_by(40, seed => what_has_to_stay(seed)).join("\n")
   expect codec.hex(sha256.sha256(games))
-    == "28eb54f8a0d8ebacb216c0f5a258c2a11956e06e718dbf88fd188fb382bc6987"
+    == "7af9b78b7b12805b03305cbc013cab82a694e070c9329f86a19877bc1e7ed394"
 }

@@ -95,7 +95,7 @@ const corner_shop = Scene {
       ends_badly: :turns(
         """
           The name went up in gold leaf, the bell over the door never stopped, and there were
-          oranges for everyone.
+          oranges by the basket.
           """,
         """
           The corner shop's floor gave way, and the lease said who must pay. It was back to the old
@@ -225,7 +225,7 @@ const patron_saint = Scene {
       deed: "called off the shoemakers' supper and worked through the night",
       sign: "The new quartermaster is said to carry a watch in each hand.",
       ends_well: :plain("""
-        The whole house sat up waxing thread and toasting bread at the stove, and at dawn the
+        <you> and <spouse> sat up waxing thread and toasting bread at the stove, and at dawn the
         quartermaster paid in gold.
         """),
       ends_badly: :plain("""

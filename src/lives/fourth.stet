@@ -98,13 +98,13 @@ const catalog = Scene {
         A stranger from abroad has just traced round his foot on your counter, and left his address.
         """,
       ends_well: :plain("""
-        Within the week the postman needed a second bag. Everyone sat on the stairs, opening
+        Within the week the postman needed a second bag. <spouse> sat on the stairs, opening
         envelopes with foreign stamps.
         """),
       ends_badly: :turns(
         """
-          The catalogs came, smelling wonderful, with the family on the cover. There was champagne
-          out of teacups.
+          The catalogs came, smelling wonderful, with the brown shoes on the cover. There was
+          champagne out of teacups.
           """,
         """
           The catalog had brought in eleven orders altogether. The rest of the copies were
@@ -183,7 +183,7 @@ const name_over_door = Scene {
         up. It was the easiest family dinner in years.
         """),
       ends_badly: :turns(
-        "There were presents all round, and <sibling> took everyone for a ride in a new car.",
+        "There were heaps of presents, and <sibling> took <you> for a ride in a new car.",
         """
           The slipper firm's lawyers made <you> take the name down from over the shop. <sibling>
           sent a postcard from a beach.

@@ -181,8 +181,8 @@ const union = Scene {
       sign: "Under all the speeches <sibling> looks frightened, and hasn't eaten.",
       ends_well: :turns(
         """
-          The tea was drunk without thanks. With no work done there was no coal, and everyone went
-          to bed in their coats.
+          The tea was drunk without thanks. With no work done there was no coal, and <you> went to
+          bed in <your> coat.
           """,
         """
           The tanners had won, and they remembered. The best hides came to <you> first, and
@@ -201,7 +201,7 @@ const union = Scene {
       sign: "Half the boots on your bench belong to strikers, and you haven't charged for one.",
       ends_well: :plain("""
         The strikers themselves marched <sibling> back to apologize, in boots that <you> had
-        mended, and everyone stayed for soup.
+        mended, and stayed for soup.
         """),
       ends_badly: :plain("""
         At midnight a brick came through the window. Nobody ever said whose it was, and the glass
@@ -243,8 +243,8 @@ const silver_band = Scene {
       deed: "spent the county prize on a silver band and free beer",
       sign: "You can't remember when you last saw <spouse> tap a foot, but it's tapping now.",
       ends_well: :plain("""
-        The band played the family all the way home, and <spouse> danced on the horse trough, to
-        general astonishment.
+        The band played all the way home, and <spouse> danced on the horse trough, to general
+        astonishment.
         """),
       ends_badly: :plain("""
         The storm broke, the tent came down on the band, and there was a fight about a tuba. The

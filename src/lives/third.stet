@@ -103,10 +103,7 @@ const sandals = Scene {
           """,
       ),
       ends_badly: :turns(
-        """
-          Two hundred pairs went in a day, and everyone rode home on top of the van, eating
-          cherries.
-          """,
+        "Two hundred pairs went in a day, and <you> rode home on top of the van, eating cherries.",
         """
           The other eighteen hundred pairs never sold. The bank took the van, and then the upstairs
           of the house for lodgers.
@@ -228,8 +225,8 @@ const lantern_night = Scene {
       sign: "There's influenza at the school, and half the street is coughing.",
       ends_well: :turns(
         """
-          The family sat in the back kitchen with a tin of sardines, listening to people go by to
-          other houses.
+          <you> and <spouse> sat in the back kitchen with a tin of sardines, listening to people go
+          by to other houses.
           """,
         """
           What had been saved that night saw the shop through a worse year, when three louder houses
@@ -253,8 +250,8 @@ const lantern_night = Scene {
         afterwards than before.
         """),
       ends_badly: :plain("""
-        Strangers ate everything, down to the next day's bread, and one of them left the whole
-        house the influenza.
+        Strangers ate everything, down to the next day's bread, and one of them left <you> the
+        influenza.
         """),
     },
   ],
