@@ -693,3 +693,20 @@ test "a result doesn't count in a child who was elsewhere" with scenarios {
     expect followed.cut_text(" * ").1.map(text => "{text.cut(',').0}") == lesson
   })
 }
+
+test "the rules say what the last life's years are for, and Paula has hers" with scenarios {
+  with_game(() => {
+    printed = transcript(3, "", then: "help\n" + "1\n".repeat(40))
+    expect printed.count(
+      "and you may need those to meet your grandchildren or, in the last life, to read the memoir. "
+        + "Your brothers and sisters"
+    ) == 2
+    expect printed.contains("Paula, who is 70, has read these pages")
+  })
+}
+
+test "Nina has paid hers, and doesn't live to read the memoir" with scenarios {
+  with_game(() => {
+    expect transcript(25, "21122121221515312122511222" + "6111").contains("Nina died in 2014")
+  })
+}
