@@ -345,6 +345,27 @@ test "a game opens with its seed, the rules and the founder" (seed: Int) {
   expect_reads(opening, title + help[..4] + introduction + help[4..])
 }
 
+test "in any life, a player who pays nothing gets what the rules say that years are for" (
+  seed: Int,
+  answers: Answers,
+) {
+  played = turns(seed, answers)
+  last = played[played.size - 1]
+  record = last.after.family
+  promise = last.reply("help")[1].cut_text("you may need those ").1 else panic("years have a use")
+  for i, life in last.after.lives {
+    if record.choices_of(life.person).any(id => record.events[id].motive.price() > 0) { continue }
+    name = record.people[life.person].name
+    if i == 3 and promise.contains("in the last life, to read the memoir") {
+      expect last.reply("{last.answer + 1}")
+        .any(text => text.contains(" {name}, who is ") and text.contains("has read these pages"))
+    } else {
+      expect promise.starts_with("to meet your grandchildren")
+      expect played.any(turn => turn.asked.any(text => text.contains("you are {name} again")))
+    }
+  }
+}
+
 // Plays a game without `invite`, whose answers come from its seed.
 fn fixed_game(seed: Int) -> List<Turn> {
   var rng = random.new(seed), numbers = [u8(0); 34]
