@@ -52,8 +52,9 @@ None.
   in five.
 - A child misses one scene in four, but never one about moving house. In a scene that a child can
   miss, no deed or result says that all the household took part.
-- People tell only their own choices. Each player can tell one to one child, and one to all the
-  grandchildren if they live until that winter. A brother or sister tells one only when invited.
+- People tell only their own choices. Each player can tell one to one child. The first three players
+  can also tell one to all the grandchildren, if they live until that winter. A brother or sister
+  tells one only when invited.
 - On the grandparent's evening, `why` is still about the person whose life is being played. On that
   evening alone it begins by saying so: "This is Otto's childhood, not Josef's."
 - People live to between 72 and 80, less what they pay.

@@ -15,7 +15,7 @@ const youth_year = 22
 const wedding_year = 25
 const birth_years = [26, 28, 31]
 const household_years = [33, 36, 39, 42]
-const visit_year = 40  // The last life's player comes to see the grandchildren, if still alive.
+const visit_year = 40  // The previous player comes to see the grandchildren, if still alive.
 const story_year = 43
 const handover_year = 47
 const memoir_year = 70  // This is in the last life only.

@@ -112,7 +112,8 @@ fn explain(edit page: Page) {
 
   page.paragraph(
     "Then you become one of them. What you learned comes easily. You can always go against it, but "
-      + "that costs years of your life, and you may need those to meet your grandchildren."
+      + "that costs years of your life, and you may need those to meet your grandchildren or, in "
+      + "the last life, to read the memoir."
   )
 
   page.paragraph(
