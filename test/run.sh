@@ -27,3 +27,14 @@ test "$(grep -c "^A Place at the Table" hosted)" = 3
 } | "$PROGRAM" --seed 3 > named
 grep -q "^You have no brother or sister of that name" named
 grep -q "^Your brother Walter sits down" named
+
+# A sister with no story is named after as many spaces, and making it up is the life's visit.
+{
+  printf '%s\n' 1 1 2 2 2 1 1 2 2
+  printf 'invite'; head -c 20000000 /dev/zero | tr '\0' ' '; echo Ida
+  printf '1\ninvite\n'
+  yes 1 | head -n 30
+} | "$PROGRAM" --seed 167 > mended
+grep -q "^  1. Make it up with Ida, who has no story to tell" mended
+grep -q "^You have had your visit" mended
+grep -q "^THE END" mended
