@@ -710,3 +710,119 @@ test "Nina has paid hers, and doesn't live to read the memoir" with scenarios {
     expect transcript(25, "21122121221515312122511222" + "6111").contains("Nina died in 2014")
   })
 }
+
+test "Clara has paid nine years, and misses her evening with the grandchildren" with scenarios {
+  with_game(() => {
+    printed = transcript(9, "1".repeat(19))
+    expect between(printed, "CLARA MARLOW", "LEO MARLOW").count("It has taken 3 years off") == 3
+    expect printed.contains(
+      "1950 Your mother Clara dies, aged 65. 1950 The children are old enough for their "
+        + "grandmother's stories, but the chair by the stove is empty. Clara spent those years "
+        + "going against the grain. The New Road ---"
+    )
+
+    whole_life = between(transcript(9, "1".repeat(30)), "LEO MARLOW", "The Brown Shoes ---")
+    expect whole_life.contains("After Closing")
+      and not whole_life.contains("The Chair by the Stove")
+  })
+}
+
+test "nothing has stuck to Hugo, so nothing is easy or costly for him" with scenarios {
+  with_game(() => {
+    expect between(transcript(46, "111111"), "The Brown Shoes ---", " Choose")
+      .ends_with("3. Hugo, 16 Nothing has stuck.")
+    expect answers_in(between(transcript(46, "1111113"), "The Red Shoes ---", "THE END"))
+      == ["Swallow it, and ask to be shown.", "Put them back in the window."]
+    expect replies(46, "1111113", "why\n")
+      == "Nothing from your childhood has a hold on you. Choose 1-2, {without_invite}"
+  })
+}
+
+test "Albert saw the flood work and heard that it hurt, and the two cancel out" with scenarios {
+  with_game(() => {
+    home = between(replies(3, "1111133", "why\n"), "Home: ", " Quarrels: ")
+    flood = "your father Josef sent the carter away and dug the house out of the mud."
+    expect home.starts_with("your lessons cancel out. * ") and home.count(flood) == 2
+    expect_in_order(home, [
+      "at 5, you were there when {flood}",
+      "(+2 rootedness)",
+      "at 11, you were told how {flood}",
+      "(+2 wandering)",
+    ])
+
+    expect between(transcript(3, "1111133", then: "quit\n"), "A MEMOIR BY ALBERT", "On Quarrels")
+      .contains(
+        "On Home ------- I was taught one thing and then its opposite, and so I can please myself."
+      )
+
+    letter = between(transcript(3, "1111133111"), "The Letter from the Factory ---", "THE END")
+    expect answers_in(letter) == ["Send the tickets back.", "Take the train to Saltmarket."]
+  })
+}
+
+test "Olive's choice comes before a birth on the same day" with scenarios {
+  with_game(() => {
+    expect_in_order(transcript(128, "1".repeat(8)), [
+      "1916 Your sister Olive gave away a steamship ticket",
+      "1916 Your son Dennis is born.",
+      "Olive (born 9 November 1890, ",
+      "Dennis (born 9 November 1916, ",
+    ])
+  })
+}
+
+test "Minna's choice comes before a scene on the same day, and can be told there" with scenarios {
+  with_game(() => {
+    deed = "Your sister Minna let the other lodger have the last word about the gramophone."
+    expect_in_order(transcript(101, "1".repeat(8)), [
+      "1917 {deed}",
+      "The Silver Band --------------- Alderford, 16 July 1917.",
+      "Minna (born 16 July 1889, now 28)",
+    ])
+    expect answers_in(replies(101, "1".repeat(8), "invite\n"))[3].starts_with("1917: {deed}")
+  })
+}
+
+test "a quarrel with Edith after Walter's visit can't be made up" with scenarios {
+  with_game(() => {
+    printed = replies(17, "11111112", "invite Walter\n2\n2\ninvite Edith\ninvite\n")
+    expect_in_order(printed, [
+      "Your brother Walter sits down",
+      "You and Edith are no longer speaking.",
+      "The Stitching Machine ---",
+    ])
+
+    prompt = "Choose 1-2, {without_invite}"
+    refusal = "You have had your visit, and there is only one in each life."
+    expect (printed.cut_text("The Stitching Machine ---").1 else "").count("Choose 1-") == 3
+    expect printed.ends_with("{prompt} {refusal} {prompt} {refusal} {prompt}")
+  })
+}
+
+test "a seed can be negative, and quitting at once leaves no memoir" with scenarios {
+  with_game(() => {
+    printed = run_command("--seed -5", input: "quit\n").stdout
+    expect printed.lines().first() == "IN GRANDFATHER'S SHOES (family -5)"
+    expect not printed.contains("A MEMOIR BY")
+    expect printed.ends_with("\nTHE END. To meet this family again, start with --seed -5.\n")
+  })
+}
+
+test "the largest seed plays, and the next number is refused" with scenarios {
+  with_game(() => {
+    largest = run_command("--seed 9223372036854775807", input: "1\n".repeat(31))
+    expect largest.exit_code == 0 and largest.stdout.contains("A MEMOIR BY")
+
+    too_large = run_command("--seed 9223372036854775808")
+    expect too_large.exit_code == 2 and too_large.stdout == ""
+  })
+}
+
+test "capitals and spaces around why, family and help don't matter" with scenarios {
+  with_game(() => {
+    answers = "1\n".repeat(8)
+    plain = run_command("--seed 3", input: "{answers}why\nfamily\nhelp\n")
+    expect run_command("--seed 3", input: "{answers} WHY \nFamily\nHELP\n") == plain
+    expect not plain.stdout.contains("isn't one of the choices")
+  })
+}
