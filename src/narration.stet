@@ -29,7 +29,7 @@ pub fn report(edit page: Page, saga: Saga, all_news: [News]) {
       :guest_told(event) => report_guest(edit page, saga, event)
       :kept_silent =>
         page.paragraph("You say that nothing ever happened to you, and that it's late.")
-      :missed_visit(elder, date) => report_missed_visit(edit page, saga, elder, date)
+      :missed_evening(elder, date) => report_missed_evening(edit page, saga, elder, date)
       :married(marriage) =>
         note_year(edit page, marriage.date, "You marry {name(saga, marriage.spouse)}.")
       :born(id) => {
@@ -49,7 +49,7 @@ pub fn report(edit page: Page, saga: Saga, all_news: [News]) {
 }
 
 fn is_in_year_list(news: News) -> Bool {
-  news is :turned(_) | :sibling_chose(_) | :missed_visit(_, _) | :married(_) | :born(_) | :died(_)
+  news is :turned(_) | :sibling_chose(_) | :missed_evening(_, _) | :married(_) | :born(_) | :died(_)
 }
 
 fn note_year(edit page: Page, date: Date, text: Str) { page.item("  {date.year}  ", text) }
@@ -99,7 +99,7 @@ fn report_guest(edit page: Page, saga: Saga, id: EventId) {
   )
 }
 
-fn report_missed_visit(edit page: Page, saga: Saga, id: PersonId, date: Date) {
+fn report_missed_evening(edit page: Page, saga: Saga, id: PersonId, date: Date) {
   elder = saga.family.people[id]
   note_year(
     edit page,
@@ -138,14 +138,14 @@ pub fn ask(edit page: Page, saga: Saga, question: Question) {
 }
 
 pub table explain_refusal(refusal: Refusal) -> Text {
-  :elders_evening   => "This evening is for the grandparent's stories, so nobody else is invited."
-  :already_inviting => "You are already deciding whom to invite."
-  :had_guest        => "You have had your visit, and there is only one in each life."
-  :no_listener      => "You have no child of 5 to 17 to hear a story."
-  :no_story         => "No brother or sister of yours has a story to tell."
-  :over             => "The story is over."
-  :unknown_name     => "You have no brother or sister of that name."
-  :storyless(guest) => "{guest} has no story to tell."
+  :grandparents_evening => "This evening is for the grandparent's stories, so nobody else is invited."
+  :already_inviting     => "You are already deciding whom to invite."
+  :had_guest            => "You have had your visit, and there is only one in each life."
+  :no_listener          => "You have no child of 5 to 17 to hear a story."
+  :no_story             => "No brother or sister of yours has a story to tell."
+  :over                 => "The story is over."
+  :unknown_name         => "You have no brother or sister of that name."
+  :storyless(guest)     => "{guest} has no story to tell."
 }
 
 fn ask_invitation(edit page: Page, saga: Saga, offers: [Offer]) {

@@ -253,7 +253,7 @@ fn chronicle(saga: Saga, since: Date) -> List<(Date, Text)> {
 
   var unread = copy saga
   for news in unread.take_news() {
-    :missed_visit(id, day) = news else continue
+    :missed_evening(id, day) = news else continue
     title = by_sex(people[id], "grandmother", "grandfather")
     entries.push((day, "The children ~ their {title}'s stories, ~. {people[id].name} spent ~."))
   }

@@ -1,5 +1,8 @@
 // One game. It moves the family through the years, stops at each question for the player, and
 // reports what happened in between. It holds no wording, and all its luck comes from the seed.
+//
+// On an "evening", somebody who has been played tells a story of their own. A "visit" is always
+// that of a brother or sister, who is the "guest".
 part saga/timetable, saga/people, saga/choices, saga/evenings, saga/inviting
 
 import random
@@ -55,7 +58,7 @@ pub type News =
   | told(EventId, date: Date)
   | guest_told(EventId)
   | kept_silent
-  | missed_visit(elder: PersonId, date: Date)
+  | missed_evening(elder: PersonId, date: Date)
   | married(Marriage)
   | born(PersonId)
   | died(PersonId)
@@ -140,10 +143,10 @@ pub fn Saga.answer(edit self, answer: Int) {
 
   match @question.take() else panic("there's a question") {
     :dilemma(dilemma) => @choose(dilemma, answer)
-    :story(evening) => @tell(evening, answer)
+    :story(evening) => @tell_own_story(evening, answer)
     :heir(children) => @hand_over(children[answer], children)
     :invitation(offers, waiting) => {
-      if offers.get(answer) is some(offer) { @welcome(offer) }
+      if offers.get(answer) is some(offer) { @hold_visit(offer) }
       @resume(waiting)
     }
   }

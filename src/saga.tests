@@ -106,7 +106,7 @@ test "a grandparent misses the grandchildren only by having paid with those year
     var saga = Saga(seed)
     while saga.question is not none { saga.defy() }
     for news in saga.take_news() {
-      :missed_visit(elder, date) = news else continue
+      :missed_evening(elder, date) = news else continue
       missed += 1
       paid = saga.family.choices_of(elder).sum(id => saga.family.events[id].motive.price())
       dies = saga.family.people[elder].dies
@@ -162,8 +162,8 @@ fn deepest(year: Int, birth_year: Int, plain_depth: Int) -> Int {
 fn most_that_can_be_paid(generation: Int) -> Int {
   totals = birth_years.map(
     born => household_years.sum(year => deepest(year, born, 2))
-      + deepest(visit_year, born, 1)
-      + deepest(story_year, born, 1)
+      + deepest(grandparents_evening_year, born, 1)
+      + deepest(own_evening_year, born, 1)
   )
 
   (totals.max() else panic("there are births")) + if generation >= 2 { 3 + 2 } else { 0 }
@@ -323,7 +323,7 @@ test "a player can tell one child, and then all the grandchildren if they're sti
 
   people = saga.family.people
   missed = saga.take_news().filter_map(news => {
-    if news is :missed_visit(elder, date) { (elder, date) } else { none }
+    if news is :missed_evening(elder, date) { (elder, date) } else { none }
   })
 
   for i, life in saga.lives {
@@ -338,7 +338,7 @@ test "a player can tell one child, and then all the grandchildren if they're sti
       continue
     }
 
-    if missed.first_where(visit => visit.0 == life.person) is some((_, date)) {
+    if missed.first_where(each => each.0 == life.person) is some((_, date)) {
       expect own.size == 1 and people[life.person].dies <= date
     } else {
       expect own.size == 2 and own[1].0.listeners == saga.family.children(heir)

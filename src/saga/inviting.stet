@@ -8,7 +8,7 @@ pub type Offer =
 
 // Why a brother or sister can't be invited now.
 pub type Refusal =
-  | elders_evening
+  | grandparents_evening
   | already_inviting
   | had_guest
   | no_listener
@@ -39,7 +39,7 @@ pub fn Saga.refusal(self) -> Refusal? {
   match @question {
     none => return :over
     some(:invitation(_, _)) => return :already_inviting
-    some(:story(evening)) if evening.teller != @life().person => return :elders_evening
+    some(:story(evening)) if evening.teller != @life().person => return :grandparents_evening
     some(:dilemma(_) | :story(_) | :heir(_)) => {}
   }
 
@@ -134,7 +134,7 @@ pub fn Saga.invite_by_name(edit self, name: Str) -> Refusal? {
   if @life().estranged == guest and @family.motive_for(@life().person, :peacemaking).price() > 0 {
     @question = :invitation([offer], waiting)
   } else {
-    @welcome(offer)
+    @hold_visit(offer)
     @resume(waiting)
   }
 
@@ -146,7 +146,7 @@ fn Saga.sibling_named(self, name: Str) -> PersonId? {
 }
 
 // Has a brother or sister come and tell any story, after making it up with them if need be.
-fn Saga.welcome(edit self, offer: Offer) {
+fn Saga.hold_visit(edit self, offer: Offer) {
   proved require @question is none
   proved require @lives.last() is some(life) and not life.has_had_guest
 
@@ -157,7 +157,7 @@ fn Saga.welcome(edit self, offer: Offer) {
   guest = @guest(offer)
   if @life().estranged == guest { @make_up(guest) }
   match offer {
-    :story(story) => @host(story)
+    :story(story) => @tell_guests_story(story)
     :making_up(_) => @lives[@lives.size - 1].has_had_guest = true
   }
 }
@@ -204,7 +204,7 @@ fn Saga.make_up(edit self, sibling: PersonId) {
 }
 
 // Has a brother or sister tell all the player's children one of their own stories.
-fn Saga.host(edit self, story: EventId) {
+fn Saga.tell_guests_story(edit self, story: EventId) {
   proved require @question is none
 
   // A life has one visit at most, and nobody visits while they and the player aren't speaking.
@@ -237,7 +237,7 @@ fn Saga.resume(edit self, take waiting: Question) {
 
   match waiting {
     // Making it up is one more story to tell.
-    :story(evening) => @offer_story(evening.teller, evening.listeners)
+    :story(evening) => @open_evening(evening.teller, evening.listeners)
     else => @question = waiting
   }
 }

@@ -6,8 +6,8 @@ const youth_year = 22
 const wedding_year = 25
 const birth_years = [26, 28, 31]
 const household_years = [33, 36, 39, 42]
-const visit_year = 40  // The previous player comes to see the grandchildren, if still alive.
-const story_year = 43
+const grandparents_evening_year = 40  // This is for the previous player, if still alive.
+const own_evening_year = 43
 const handover_year = 47
 const memoir_year = 70  // This is in the last life only.
 
@@ -24,8 +24,8 @@ type Plan =
   | sibling_choice(sibling: PersonId, theme: Theme, goes_well: Bool)
   | wedding
   | birth
-  | visit(elder: PersonId)
-  | story
+  | grandparents_evening(elder: PersonId)
+  | own_evening
   | handover
 
 data Appointment { date: Date, plan: Plan }
@@ -46,8 +46,11 @@ fn Saga.begin_life(edit self, person: PersonId, siblings: [PersonId]) {
   @rng.shuffle(edit household)
   for i, scene in household { @schedule(household_years[i], scene.month, :scene(scene)) }
 
-  if @family.people[person].parent is some(elder) { @schedule(visit_year, 12, :visit(elder)) }
-  @schedule(story_year, 2, :story)
+  if @family.people[person].parent is some(elder) {
+    @schedule(grandparents_evening_year, 12, :grandparents_evening(elder))
+  }
+
+  @schedule(own_evening_year, 2, :own_evening)
   @schedule(handover_year, 6, :handover)
   @agenda.sort_by(appointment => appointment.date)
 }
@@ -77,8 +80,8 @@ fn Saga.advance(edit self) {
       :sibling_choice(sibling, theme, goes_well) => @follow_trait(sibling, theme, goes_well)
       :wedding => @marry()
       :birth => @give_birth()
-      :visit(elder) => @receive(elder)
-      :story => @offer_story(@life().person, [@pick(@family.children(@life().person))])
+      :grandparents_evening(elder) => @open_grandparents_evening(elder)
+      :own_evening => @open_own_evening()
       :handover => @question = :heir(@family.children(@life().person))
     }
   }
