@@ -18,9 +18,8 @@ pub fn report(edit page: Page, saga: Saga, all_news: [News]) {
     if is_in_year_list(news) and (i == 0 or not is_in_year_list(all_news[i - 1])) { page.gap() }
     match news {
       :life_began(generation) => introduce(edit page, saga, generation)
-      :chose(event) => report_choice(edit page, saga, event)
+      :chose(event, estranged) => report_choice(edit page, saga, event, estranged)
       :learned(lessons) => report_lessons(edit page, saga, lessons)
-      :estranged(id) => page.paragraph("You and {name(saga, id)} are no longer speaking.")
       :turned(event) => report_sequel(edit page, saga, event)
       :sibling_chose(event) => report_sibling_choice(edit page, saga, event)
       :told(event, date) => page.paragraph(
@@ -60,7 +59,7 @@ fn introduce(edit page: Page, saga: Saga, generation: Int) {
   page.paragraph(lives.scripts[generation].opening.replace("\n", " "))
 }
 
-fn report_choice(edit page: Page, saga: Saga, id: EventId) {
+fn report_choice(edit page: Page, saga: Saga, id: EventId, estranged: PersonId?) {
   event = saga.family.events[id]
   page.paragraph(second_person.sentence(saga.tales[id].result))
   if event.motive is :defiance(_, years) {
@@ -68,6 +67,10 @@ fn report_choice(edit page: Page, saga: Saga, id: EventId) {
       "You have overcome it, and it won't hold you again. {sayings.strain(event.deed.way)} "
         + "It has taken {sayings.years(years)} off your life."
     )
+  }
+
+  if estranged is some(sibling) {
+    page.paragraph("You and {name(saga, sibling)} are no longer speaking.")
   }
 }
 

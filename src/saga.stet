@@ -50,9 +50,8 @@ pub fn Question.answer_count(self) -> Int {
 
 pub type News =
   | life_began(generation: Int)
-  | chose(EventId)
+  | chose(EventId, estranged: PersonId?)  // It may have cost the player a brother or sister.
   | learned(List<Lesson>)  // These are from one occasion, so they all go the same way.
-  | estranged(sibling: PersonId)
   | turned(EventId)
   | sibling_chose(EventId)
   | told(EventId, date: Date)
@@ -73,6 +72,7 @@ pub type Saga {
   rng: random.Rng,
   agenda: List<Appointment> = [],  // What's left of this life, in order.
   news: List<News> = [],
+  reported_lessons: Size = 0,  // How many of the family's lessons have been in the news.
 }
   // Every event has its words, which have a sequel exactly if its result turns.
   claim @tales.size == @family.events.size
@@ -154,9 +154,22 @@ pub fn Saga.answer(edit self, answer: Int) {
   @advance()
 }
 
-// Reports the lessons that have been learned since there were this many.
-fn Saga.report_lessons(edit self, known: Int) {
-  if @family.lessons.size > known { @news.push(:learned(copy @family.lessons[known..])) }
+// Records a choice that's made today, together with its words.
+fn Saga.record_choice(edit self, take deed: Deed, take tale: Tale) -> EventId {
+  proved require (tale.sequel is none) == (deed.outcome.turns is none)
+
+  @tales.push(tale)
+
+  // allow(slow-guard): it checks three children at most.
+  @family.decide(deed)
+}
+
+// Reports a choice or a story that has just been recorded, and then what the children learned.
+fn Saga.report_with_lessons(edit self, take occasion: News) {
+  @news.push(occasion)
+  learned = copy @family.lessons[@reported_lessons..]
+  if not learned.is_empty() { @news.push(:learned(learned)) }
+  @reported_lessons = @family.lessons.size
 }
 
 // Every month has these days, so a date keeps its day when it's moved by months or years.

@@ -112,24 +112,18 @@ fn Saga.choose(edit self, dilemma: Dilemma, answer: Int) {
 
   deed = Deed { actor: @life().person, way: choice.way, witnesses: dilemma.present, outcome }
 
-  @tales.push(Tale {
+  tale = Tale {
     title: dilemma.scene.title,
     place: @home(),
     deed: dilemma.cast.fill(choice.deed),
     result: dilemma.cast.fill(result),
     sequel: sequel.map(text => dilemma.cast.fill(text)),
-  })
-
-  known = @family.lessons.size
-
-  // allow(slow-guard): it checks three children at most.
-  @news.push(:chose(@family.decide(deed)))
-  if dilemma.scene.can_estrange and choice.way == :pride and not ends_well {
-    @lives[@lives.size - 1].estranged = dilemma.sibling
-    @news.push(:estranged(dilemma.sibling))
   }
 
-  @report_lessons(known)
+  event = @record_choice(deed, tale)
+  estranges = dilemma.scene.can_estrange and choice.way == :pride and not ends_well
+  if estranges { @lives[@lives.size - 1].estranged = dilemma.sibling }
+  @report_with_lessons(:chose(event, if estranges { dilemma.sibling } else { none }))
 }
 
 // This is always before the next turning point, which might move the family away from the scene.
@@ -159,16 +153,14 @@ fn Saga.follow_trait(edit self, sibling: PersonId, theme: Theme, goes_well: Bool
   anecdote = lives.scripts[@lives.size - 1].anecdotes.filter(each => each.way == way)[position]
   result = if goes_well { anecdote.went_well } else { anecdote.went_badly }
 
-  @tales.push(Tale {
+  tale = Tale {
     title: visits.story_title(@family.people[sibling].name),
     place: @home(),
     deed: scenes.one_line(anecdote.deed),
     result: scenes.one_line(result),
     sequel: none,
-  })
+  }
 
   deed = Deed { actor: sibling, way, witnesses: [], outcome: Outcome { began_well: goes_well } }
-
-  // allow(slow-guard): there are no witnesses to check.
-  @news.push(:sibling_chose(@family.decide(deed)))
+  @news.push(:sibling_chose(@record_choice(deed, tale)))
 }

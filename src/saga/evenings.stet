@@ -33,10 +33,8 @@ fn Saga.tell_own_story(edit self, evening: Evening, answer: Int) {
   }
 
   event = evening.events.get(answer) else return @news.push(:kept_silent)
-  known = @family.lessons.size
 
   // allow(slow-guard): it checks three children at most.
   @family.tell(event, evening.listeners)
-  @news.push(:told(event, @family.today))
-  @report_lessons(known)
+  @report_with_lessons(:told(event, @family.today))
 }

@@ -185,22 +185,19 @@ fn Saga.make_up(edit self, sibling: PersonId) {
 
   player = @life().person
   cast = @cast(sibling)
-  @tales.push(Tale {
+  tale = Tale {
     title: visits.title,
     place: @home(),
     deed: cast.fill(visits.making_up),
     result: cast.fill(visits.made_up),
     sequel: none,
-  })
+  }
 
   witnesses = @family.children(player)
   deed = Deed { actor: player, way: :peacemaking, witnesses, outcome: Outcome { began_well: true } }
-  known = @family.lessons.size
-
-  // allow(slow-guard): it checks three children at most.
-  @news.push(:chose(@family.decide(deed)))
+  event = @record_choice(deed, tale)
   @lives[@lives.size - 1].estranged = none
-  @report_lessons(known)
+  @report_with_lessons(:chose(event, none))
 }
 
 // Has a brother or sister tell all the player's children one of their own stories.
@@ -224,12 +221,10 @@ fn Saga.tell_guests_story(edit self, story: EventId) {
   claim identical(@rng, old @rng)
 
   @lives[@lives.size - 1].has_had_guest = true
-  known = @family.lessons.size
 
   // allow(slow-guard): it checks three children at most.
   @family.tell(story, @family.children(@life().person))
-  @news.push(:guest_told(story))
-  @report_lessons(known)
+  @report_with_lessons(:guest_told(story))
 }
 
 fn Saga.resume(edit self, take waiting: Question) {
