@@ -161,21 +161,21 @@ fn ask_invitation(edit page: Page, saga: Saga, offers: [Offer]) {
 
   page.gap()
   for i, offer in offers {
-    guest = saga.guest(offer)
+    guest = name(saga, saga.guest(offer))
     number = "  {i + 1}. "
     match offer {
       :story(id) => {
         year = saga.family.events[id].date.year
         page.item(number, "{year}: Your {origins.deed(saga, saga.generation(), id)}.")
         page.item("     ", describe_teaching(saga, id))
-        if saga.life().estranged != guest { continue }
-        page.item("     ", "[You must make it up with {name(saga, guest)} first]")
+        if saga.must_make_up(offer) {
+          page.item("     ", "[You must make it up with {guest} first]")
+        }
       }
-      :making_up(_) =>
-        page.item(number, "Make it up with {name(saga, guest)}, who has no story to tell.")
+      :making_up(_) => page.item(number, "Make it up with {guest}, who has no story to tell.")
     }
 
-    motive = saga.family.motive_for(saga.life().person, :peacemaking)
+    motive = saga.motive_for_accepting(offer)
     if describe_motive(saga, motive) is some(note) { page.item("     ", note) }
   }
 

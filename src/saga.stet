@@ -8,7 +8,7 @@ part saga/timetable, saga/people, saga/choices, saga/evenings, saga/inviting
 import random
 import time { Date }
 import ./calendar
-import ./family { Deed, EventId, Family, Lesson, Outcome, Person, PersonId, Sex }
+import ./family { Deed, EventId, Family, Lesson, Motive, Outcome, Person, PersonId, Sex }
 import ./lives
 import ./names
 import ./scenes { Cast, Scene }

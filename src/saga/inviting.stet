@@ -57,6 +57,12 @@ pub fn Saga.refusal(self) -> Refusal? {
 
 // Returns the choices that the player's brothers and sisters have made so far, oldest first.
 fn Saga.siblings_stories(self) -> List<EventId> {
+  claim result.is_sorted()
+  claim every id in result { id < @family.events.size }
+  claim every id, event in @family.events {
+    if @life().siblings.has(event.deed.actor) { result.has(id) }
+  }
+
   @life().siblings.flat_map(sibling => @family.choices_of(sibling)).sorted()
 }
 
@@ -75,6 +81,26 @@ pub fn Saga.guest(self, offer: Offer) -> PersonId {
     :story(story) => @family.events[story].deed.actor
     :making_up(sibling) => sibling
   }
+}
+
+// Returns the last offer in the list that would bring this brother or sister.
+fn Saga.latest_offer(self, sibling: PersonId) -> Offer? {
+  proved require @lives.last() is some(life) and life.siblings.has(sibling)
+
+  claim match @family.events.find_last_where(event => sibling == event.deed.actor) {
+    some(story) => result == Offer.story(story)
+    none if @life().estranged == sibling => result == Offer.making_up(sibling)
+    none => result is none
+  }
+
+  @offers().last_where(offer => @guest(offer) == sibling)
+}
+
+pub fn Saga.must_make_up(self, offer: Offer) -> Bool { @life().estranged == @guest(offer) }
+
+// Returns what an offer would mean for the player. Only making it up can be easy or have a price.
+pub fn Saga.motive_for_accepting(self, offer: Offer) -> Motive {
+  if @must_make_up(offer) { @family.motive_for(@life().person, :peacemaking) } else { :free }
 }
 
 // Puts the current question aside, and asks which brother or sister should come, and for what.
@@ -124,14 +150,10 @@ pub fn Saga.invite_by_name(edit self, name: Str) -> Refusal? {
 
   if @refusal() is some(refusal) { return refusal }
   guest = @sibling_named(name) else return :unknown_name
-  offer: Offer = match @family.choices_of(guest).last() {
-    some(story) => :story(story)
-    none if @life().estranged == guest => :making_up(guest)
-    none => return :storyless(@family.people[guest].name)
-  }
+  offer = @latest_offer(guest) else return :storyless(@family.people[guest].name)
 
   waiting = @question.take() else panic("there's a question")
-  if @life().estranged == guest and @family.motive_for(@life().person, :peacemaking).price() > 0 {
+  if @motive_for_accepting(offer).price() > 0 {
     @question = :invitation([offer], waiting)
   } else {
     @hold_visit(offer)
@@ -152,14 +174,14 @@ fn Saga.hold_visit(edit self, offer: Offer) {
 
   // With a story or without, it's the life's visit, and they're speaking after it.
   claim @life().has_had_guest and @life().estranged != (old self).guest(offer)
-  claim if offer is :making_up(_) { @family.tellings == old @family.tellings }
-
-  guest = @guest(offer)
-  if @life().estranged == guest { @make_up(guest) }
-  match offer {
-    :story(story) => @tell_guests_story(story)
-    :making_up(_) => @lives[@lives.size - 1].has_had_guest = true
+  claim match offer {
+    :story(_) => @family.tellings.size == (old @family.tellings).size + 1
+    :making_up(_) => @family.tellings == old @family.tellings
   }
+
+  if @must_make_up(offer) { @make_up(@guest(offer)) }
+  if offer is :story(story) { @tell_guests_story(story) }
+  @lives[@lives.size - 1].has_had_guest = true
 }
 
 fn Saga.make_up(edit self, sibling: PersonId) {
@@ -210,8 +232,6 @@ fn Saga.tell_guests_story(edit self, story: EventId) {
     and story < @family.events.size
     and life.estranged != @family.events[story].deed.actor
 
-  claim @life().has_had_guest
-
   // All the children hear it. It costs nothing, takes no time and draws no luck.
   claim @family.tellings.size == (old @family.tellings).size + 1
   claim @family.tellings.last() is some(telling)
@@ -219,8 +239,6 @@ fn Saga.tell_guests_story(edit self, story: EventId) {
     and telling.listeners == (old self).family.children((old self).life().person)
   claim @family.people == old @family.people and @family.today == old @family.today
   claim identical(@rng, old @rng)
-
-  @lives[@lives.size - 1].has_had_guest = true
 
   // allow(slow-guard): it checks three children at most.
   @family.tell(story, @family.children(@life().person))
