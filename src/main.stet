@@ -22,7 +22,7 @@ fn play(seed: Int) {
       if input.read_line() is some(line) {
         session.reply(line.utf8_lossy())
       } else {
-        session.quit()
+        session.reply("quit")
       }
     )
   }

@@ -65,7 +65,7 @@ pub fn turns(seed: Int, answers: Answers) -> List<Turn> {
     if may_invite(saga) and (not answers.is_quarrelsome or not_speaking_to(saga) is not none) {
       life = saga.lives.size - 2
       if chances[life] == Int(answers.delays[life]) % 7 {
-        saga.invite()
+        expect saga.invite() is none
         printed = paragraphs(session.reply("invite"))
       }
 

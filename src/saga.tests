@@ -546,7 +546,7 @@ fn played_with_guests(seed: Int, answer: Int, story: Int) -> Saga {
   var saga = Saga(seed)
   while saga.question is not none {
     if saga.refusal() is none and (answer == 0 or saga.life().estranged is not none) {
-      saga.invite()
+      expect saga.invite() is none
       saga.answer(story % saga.offers().size)
     }
 
@@ -582,7 +582,7 @@ test "Edith's visit teaches peacemaking at depths 2, 3 and 3, and then money at 
   var saga = Saga(17)
   for answer in [0, 0, 0, 0, 0, 0, 0, 1, 1, 1] { saga.answer(answer) }
   known = saga.family.lessons.size
-  saga.invite()
+  expect saga.invite() is none
   saga.answer(2)
   learned = saga.family.lessons[known..]
   expect learned.map(lesson => Int(lesson.depth)) == [2, 3, 3, 1, 2, 2]

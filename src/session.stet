@@ -8,6 +8,14 @@ import ./saga { Saga }
 
 pub type Session { seed: Int, saga: Saga, has_quit: Bool = false }
 
+type Command =
+  | answer(number: Int)  // This counts from 1.
+  | invite(name: Text?)
+  | why
+  | family
+  | help
+  | quit
+
 pub fn Session.new(seed: Int) -> Session { Session { seed, saga: Saga(seed) } }
 
 pub fn Session.is_over(self) -> Bool { @has_quit or @saga.question is none }
@@ -17,6 +25,7 @@ pub fn Session.open(edit self) -> Page {
   page.item("", "IN GRANDFATHER'S SHOES (family {@seed})")
   explain(edit page)
   @continue_story(edit page)
+  @end_page(edit page)
   page
 }
 
@@ -24,68 +33,56 @@ pub fn Session.reply(edit self, line: Str) -> Page {
   require not @is_over()
 
   var page = Page()
-  word = line.trim().lower_ascii()
-  if word.to_int() is some(number) and 1 <= number <= @answer_count() {
-    @saga.answer(number - 1)
-    @continue_story(edit page)
-    return page
-  }
-
-  if invited_name(word) is some(name) {
-    @invite_by_name(edit page, name)
-    return page
-  }
-
-  match word {
-    "quit" => return @quit()
-    "why" => origins.explain(edit page, @saga)
-    "family" => kinship.write_tree(edit page, @saga)
-    "invite" => @invite(edit page)
-    "help" => {
-      explain(edit page)
-      @repeat_question(edit page)
+  match parse_command(line, @answer_count()) {
+    some(:answer(number)) => {
+      @saga.answer(number - 1)
+      @continue_story(edit page)
     }
-    else => page.paragraph("That isn't one of the choices.")
+    some(:invite(name)) => @invite(edit page, name)
+    some(:why) => origins.explain(edit page, @saga)
+    some(:family) => kinship.write_tree(edit page, @saga)
+    some(:help) => {
+      explain(edit page)
+      @ask_question(edit page)
+    }
+    some(:quit) => @has_quit = true
+    none => page.paragraph("That isn't one of the choices.")
   }
 
-  @prompt(edit page)
+  @end_page(edit page)
   page
 }
 
-pub fn Session.quit(edit self) -> Page {
-  @has_quit = true
-  var page = Page()
-  @close(edit page)
-  page
+fn parse_command(line: Str, answer_count: Int) -> Command? {
+  text = line.trim().lower_ascii()
+  if text.to_int() is some(number) and 1 <= number <= answer_count { return :answer(number) }
+  match text {
+    "why" => :why
+    "family" => :family
+    "help" => :help
+    "quit" => :quit
+    "invite" => :invite(none)
+    _ if text.words().first() == "invite" => :invite(text.trim_prefix("invite").trim())
+    else => none
+  }
 }
 
-fn Session.invite(edit self, edit page: Page) {
-  if @saga.refusal() is some(refusal) { return page.paragraph(narration.explain_refusal(refusal)) }
-  @saga.invite()
-  @repeat_question(edit page)
-}
-
-// Returns all that follows the word `invite`, if anything does. The line is already trimmed.
-fn invited_name(line: Str) -> Str? {
-  if line.words().first() != "invite" or line == "invite" { return none }
-  line.trim_prefix("invite").trim()
-}
-
-fn Session.invite_by_name(edit self, edit page: Page, name: Str) {
-  refusal = @saga.invite_by_name(name) else return @continue_story(edit page)
-  page.paragraph(narration.explain_refusal(refusal))
-  @prompt(edit page)
+fn Session.invite(edit self, edit page: Page, name: Text?) {
+  refusal = if name is some(guest) { @saga.invite_by_name(guest) } else { @saga.invite() }
+  match refusal {
+    some(reason) => page.paragraph(narration.explain_refusal(reason))
+    none => @continue_story(edit page)
+  }
 }
 
 fn Session.continue_story(edit self, edit page: Page) {
   news = @saga.take_news()
   narration.report(edit page, @saga, news)
-  if @is_over() { return @close(edit page) }
-  @repeat_question(edit page)
-  @prompt(edit page)
+  @ask_question(edit page)
 }
 
-fn Session.repeat_question(self, edit page: Page) {
+// Asks the question that's waiting, unless the saga is over.
+fn Session.ask_question(self, edit page: Page) {
   if @saga.question is some(question) { narration.ask(edit page, @saga, question) }
 }
 
@@ -93,14 +90,15 @@ fn Session.answer_count(self) -> Int {
   (@saga.question else panic("the saga isn't over")).answer_count()
 }
 
-fn Session.prompt(self, edit page: Page) {
-  invite = if @saga.refusal() is none { "invite, " } else { "" }
-  page.paragraph("Choose 1-{@answer_count()}, or type why, family, {invite}help or quit.")
-}
-
-fn Session.close(self, edit page: Page) {
-  memoir.write(edit page, @saga)
-  page.paragraph("THE END. To meet this family again, start with --seed {@seed}.")
+// Every page ends with the prompt, apart from the last, which ends with the memoir.
+fn Session.end_page(self, edit page: Page) {
+  if @is_over() {
+    memoir.write(edit page, @saga)
+    page.paragraph("THE END. To meet this family again, start with --seed {@seed}.")
+  } else {
+    invite = if @saga.refusal() is none { "invite, " } else { "" }
+    page.paragraph("Choose 1-{@answer_count()}, or type why, family, {invite}help or quit.")
+  }
 }
 
 fn explain(edit page: Page) {

@@ -104,16 +104,20 @@ pub fn Saga.motive_for_accepting(self, offer: Offer) -> Motive {
 }
 
 // Puts the current question aside, and asks which brother or sister should come, and for what.
-pub fn Saga.invite(edit self) {
-  require @refusal() is none
+// Returns why not, if nobody can.
+pub fn Saga.invite(edit self) -> Refusal? {
+  claim result == (old self).refusal()
+  claim if result is not none { identical(self, old self) }
 
   // If the player isn't speaking to somebody, one of the answers brings them.
-  claim if (old self).life().estranged is some(sibling) {
+  claim if result is none and (old self).life().estranged is some(sibling) {
     @question is some(:invitation(offers, _)) and offers.any(offer => @guest(offer) == sibling)
   }
 
+  if @refusal() is some(refusal) { return refusal }
   waiting = @question.take() else panic("there's a question")
   @question = :invitation(@offers(), waiting)
+  none
 }
 
 // Has the brother or sister of this name come, with their latest story if they have one, or returns
