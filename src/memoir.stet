@@ -4,8 +4,8 @@ import ./calendar { in_words }
 import ./family { EventId, Leaning, Lesson, PersonId }
 import ./kinship { relative }
 import ./names
-import ./origins { third_person }
 import ./page { Page, listed }
+import ./retelling { third_person }
 import ./saga { Saga }
 import ./sayings
 import ./scenes { capitalized, first_person }
@@ -155,19 +155,19 @@ fn link(saga: Saga, lesson: Lesson) -> Text {
   is_narrator = lesson.child == saga.heir()
   (name, pronoun) = if is_narrator { ("I", "I") } else { (child.name[..], child.sex.subject) }
 
-  deed = "my {origins.deed(saga, saga.generation(), lesson.event)}"
+  deed = "my {retelling.deed(saga, saga.generation(), lesson.event)}"
   var text = "On {in_words(lesson.date)} {name} was {child.age(lesson.date)}, and "
   text += match lesson.source {
     :witnessed => "was there when {deed}."
     :told => "was told how, back in {event.date.year}, {deed}."
   }
 
-  text += " {origins.results(saga, lesson.event, lesson.date, voice)} "
-  verdict = if sayings.is_copy(saga.family, lesson) { "It seemed to work" } else { "It hurt" }
+  text += " {retelling.results(saga, lesson.event, lesson.date, voice)} "
+  verdict = sayings.verdict(saga.family, lesson)
   text += "{verdict}, and {pronoun} drew the moral: {sayings.motto(saga.family, lesson)}"
 
   if event.deed.outcome.turns is some(turns) and lesson.date < turns {
-    text += " {origins.late_result(saga, lesson.event, voice)} But the lesson had set."
+    text += " {retelling.late_result(saga, lesson.event, voice)} But the lesson had set."
   }
 
   text
@@ -200,7 +200,7 @@ fn other_beginning(saga: Saga, id: EventId) -> Text {
   deed = if event.deed.actor == saga.heir() {
     first_person.fill("<you> {saga.tales[id].deed}")
   } else {
-    "my {origins.deed(saga, saga.generation(), id)}"
+    "my {retelling.deed(saga, saga.generation(), id)}"
   }
 
   "began in {saga.tales[id].place}, on {in_words(event.date)}, when {deed}."

@@ -5,8 +5,8 @@ import ./family { EventId, Lesson, Motive, PersonId }
 import ./kinship { relative }
 import ./lives
 import ./names
-import ./origins { third_person }
 import ./page { Page, listed }
+import ./retelling { third_person }
 import ./saga { Absence, Dilemma, Evening, News, Offer, Question, Refusal, Saga }
 import ./sayings
 import ./scenes { second_person }
@@ -23,7 +23,7 @@ pub fn report(edit page: Page, saga: Saga, all_news: [News]) {
       :turned(event) => report_sequel(edit page, saga, event)
       :sibling_chose(event) => report_sibling_choice(edit page, saga, event)
       :told(event, date) => page.paragraph(
-        "You tell what came of it. {origins.results(saga, event, date, second_person)}"
+        "You tell what came of it. {retelling.results(saga, event, date, second_person)}"
       )
       :guest_told(event) => report_guest(edit page, saga, event)
       :kept_silent =>
@@ -88,7 +88,7 @@ fn report_sibling_choice(edit page: Page, saga: Saga, id: EventId) {
   event = saga.family.events[id]
   origin = event.motive.origin() else panic("a brother or sister only acts on a trait")
   result = third_person(saga, id).sentence(saga.tales[id].result)
-  note_year(edit page, event.date, "Your {origins.deed(saga, saga.generation(), id)}. {result}")
+  note_year(edit page, event.date, "Your {retelling.deed(saga, saga.generation(), id)}. {result}")
   page.item("        ", "[{event.deed.way.name}, from {saga.tales[origin.event].title}]")
 }
 
@@ -166,7 +166,7 @@ fn ask_invitation(edit page: Page, saga: Saga, offers: [Offer]) {
     match offer {
       :story(id) => {
         year = saga.family.events[id].date.year
-        page.item(number, "{year}: Your {origins.deed(saga, saga.generation(), id)}.")
+        page.item(number, "{year}: Your {retelling.deed(saga, saga.generation(), id)}.")
         page.item("     ", describe_teaching(saga, id))
         if saga.must_make_up(offer) {
           page.item("     ", "[You must make it up with {guest} first]")

@@ -1,12 +1,11 @@
 // Answers "why": each lesson of the player's childhood, and the day that it goes back to.
-import time { Date }
 import ./calendar { in_words }
-import ./family { EventId, Lesson }
-import ./kinship { relative }
+import ./family { Lesson }
 import ./page { Page }
+import ./retelling { deed }
 import ./saga { Saga }
 import ./sayings
-import ./scenes { Voice, capitalized }
+import ./scenes { capitalized }
 import ./ways { Theme }
 
 pub fn explain(edit page: Page, saga: Saga) {
@@ -49,7 +48,7 @@ fn recollection(saga: Saga, lesson: Lesson) -> Text {
   generation = saga.generation()
   age = saga.family.people[lesson.child].age(lesson.date)
   how = if lesson.source == :witnessed { "you were there when" } else { "you were told how" }
-  verdict = if sayings.is_copy(saga.family, lesson) { "It seemed to work" } else { "It hurt" }
+  verdict = sayings.verdict(saga.family, lesson)
   var text =
     "On {in_words(lesson.date)}, at {age}, {how} your {deed(saga, generation, lesson.event)}. "
       + "{verdict}: {sayings.motto(saga.family, lesson)} (+{lesson.depth} {lesson.way.name})"
@@ -61,27 +60,4 @@ fn recollection(saga: Saga, lesson: Lesson) -> Text {
   }
 
   text
-}
-
-// Says who did what, as in "grandfather Josef took the barge", for the heir of a generation.
-pub fn deed(saga: Saga, generation: Int, event: EventId) -> Text {
-  actor = relative(saga, generation, saga.family.events[event].deed.actor)
-  "{actor} {third_person(saga, event).fill(saga.tales[event].deed)}"
-}
-
-// Tells all that had come of a choice by this day.
-pub fn results(saga: Saga, event: EventId, day: Date, voice: Voice) -> Text {
-  first = voice.sentence(saga.tales[event].result)
-  if not saga.family.events[event].deed.outcome.has_turned(day) { return first }
-  "{first} {late_result(saga, event, voice)}"
-}
-
-pub fn late_result(saga: Saga, event: EventId, voice: Voice) -> Text {
-  turns = saga.family.events[event].deed.outcome.turns else panic("it has a late result")
-  "It looked different by {turns.year}. {voice.sentence(saga.result_on(event, turns))}"
-}
-
-pub fn third_person(saga: Saga, event: EventId) -> Voice {
-  actor = saga.family.people[saga.family.events[event].deed.actor]
-  Voice { name: actor.name, possessive: actor.sex.possessive }
 }

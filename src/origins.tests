@@ -2,6 +2,7 @@ import ./reading {
   Answers, Turn, birthdays, day_it_began, deed_of_kin, expect_reads, moral, seemed_to_work,
   sentence, turns, years,
 }
+import ./retelling
 
 fn explanation(saga: Saga) -> Text {
   var page = Page()
@@ -21,7 +22,9 @@ test "whenever a choice has a price, the player can find out where it came from"
         text = explanation(saga)
         expect text.contains("{choice.way.name} would cost {years} year")
         expect text.contains("On {in_words(origin.date)}, at ")
-        expect text.contains(third_person(saga, origin.event).fill(saga.tales[origin.event].deed))
+        expect text.contains(
+          retelling.third_person(saga, origin.event).fill(saga.tales[origin.event].deed)
+        )
       }
     }
 

@@ -7,6 +7,11 @@ pub fn motto(family: Family, lesson: Lesson) -> Text {
   "\"{saying(lesson.way, is_copy(family, lesson))}\""
 }
 
+// Says how the choice looked to the child.
+pub fn verdict(family: Family, lesson: Lesson) -> Text {
+  if is_copy(family, lesson) { "It seemed to work" } else { "It hurt" }
+}
+
 // A lesson that isn't a copy is a rebellion.
 pub fn is_copy(family: Family, lesson: Lesson) -> Bool {
   lesson.way == family.events[lesson.event].deed.way
