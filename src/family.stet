@@ -54,19 +54,22 @@ pub fn Person.is_too_young(self, day: Date) -> Bool { @age(day) < 5 }
 // The years in which a lesson goes deepest.
 fn Person.is_tender(self, day: Date) -> Bool { 7 <= @age(day) <= 12 }
 
-// How a choice looked at first, and the day on which it proved to be the opposite, if it did.
-pub data Outcome { began_well: Bool, turns: Date? = none }
+// How a choice looked at first, and the day of the late result that shows the opposite, if any.
+pub data Outcome { began_well: Bool, late_date: Date? = none }
 
-pub fn Outcome.has_turned(self, day: Date) -> Bool { @turns is some(turns) and turns <= day }
+// Returns the date of the late result, if it has come by this day.
+pub fn Outcome.late_date_by(self, day: Date) -> Date? {
+  if @late_date is some(date) and date <= day { date } else { none }
+}
 
 pub fn Outcome.looks_good(self, day: Date) -> Bool {
-  // Nobody can see the later result before its day, and everybody can from then on.
-  claim if @turns is none { result == @began_well }
-  claim if @turns is some(turns) {
-    result == if day < turns { @began_well } else { not @began_well }
+  // Nobody can see the late result before its day, and everybody can from then on.
+  claim if @late_date is none { result == @began_well }
+  claim if @late_date is some(late_date) {
+    result == if day < late_date { @began_well } else { not @began_well }
   }
 
-  @began_well != @has_turned(day)
+  @began_well == (@late_date_by(day) is none)
 }
 
 pub data Deed { actor: PersonId, way: Way, witnesses: List<PersonId>, outcome: Outcome }

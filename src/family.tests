@@ -59,9 +59,8 @@ test "how deep a lesson goes depends on the child's age" {
 
 test "a lesson stands when the choice turns out differently" {
   var family = household()
-  _ = family.decide(deed_by(anton, :daring, Outcome { began_well: true, turns: date(1897, 1, 1) }, [
-    ida,
-  ]))
+  outcome = Outcome { began_well: true, late_date: date(1897, 1, 1) }
+  _ = family.decide(deed_by(anton, :daring, outcome, [ida]))
   family.wait_until(date(1898, 1, 1))
   expect family.lessons.map(lesson => lesson.way) == [:daring]
 }
@@ -69,7 +68,7 @@ test "a lesson stands when the choice turns out differently" {
 test "a story is judged by what can be seen on the day it's told" {
   (day, way) = each((date(1896, 12, 31), Way.daring), (date(1897, 1, 1), Way.thrift))
   var family = household()
-  outcome = Outcome { began_well: true, turns: date(1897, 1, 1) }
+  outcome = Outcome { began_well: true, late_date: date(1897, 1, 1) }
   event = family.decide(deed_by(anton, :daring, outcome, []))
   family.wait_until(day)
   family.tell(event, [tom])
@@ -118,7 +117,7 @@ test "a reluctance is overcome once, for years of life" {
 
 test "lessons that disagree weaken each other, and can cancel out" {
   var family = household()
-  outcome = Outcome { began_well: true, turns: date(1897, 1, 1) }
+  outcome = Outcome { began_well: true, late_date: date(1897, 1, 1) }
   event = family.decide(deed_by(anton, :daring, outcome, [ida]))
   family.wait_until(date(1898, 1, 1))
   family.tell(event, [ida])

@@ -42,7 +42,7 @@ test "each life after the first has one quarrel with a sibling, where pride fail
   for scene in all_scenes {
     expect scene.can_estrange == (generation > 0 and scene.setup.contains("<sibling>"))
     if scene.can_estrange {
-      expect scene.choices.any(choice => choice.way == :pride and choice.ends_badly is :plain(_))
+      expect scene.choices.any(choice => choice.way == :pride and choice.ends_badly.late is none)
     }
   }
 }

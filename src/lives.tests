@@ -6,10 +6,9 @@ fn deeds_and_results(scene: Scene) -> List<Text> {
   var texts = List<Text>()
   for choice in scene.choices {
     texts.push(choice.deed)
-    for fate in [choice.ends_well, choice.ends_badly] {
-      (first, later) = fate.results()
-      texts.push(first)
-      if later is some(text) { texts.push(text) }
+    for results in [choice.ends_well, choice.ends_badly] {
+      texts.push(results.first)
+      if results.late is some(text) { texts.push(text) }
     }
   }
 

@@ -166,8 +166,10 @@ fn link(saga: Saga, lesson: Lesson) -> Text {
   verdict = sayings.verdict(saga.family, lesson)
   text += "{verdict}, and {pronoun} drew the moral: {sayings.motto(saga.family, lesson)}"
 
-  if event.deed.outcome.turns is some(turns) and lesson.date < turns {
-    text += " {retelling.late_result(saga, lesson.event, voice)} But the lesson had set."
+  (_, late_then) = saga.results_on(lesson.event, lesson.date)
+  (_, late_now) = saga.results_on(lesson.event, saga.family.today)
+  if late_then is none and late_now is some(late) {
+    text += " {retelling.hindsight(late, voice)} But the lesson had set."
   }
 
   text

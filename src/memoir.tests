@@ -1,7 +1,7 @@
 import ./reading {
-  Answers, and_list, birthdays, by_sex, day_it_began, deed_of_kin, expect_reads, kin, moral,
-  paragraphs, results_by, said_of, seemed_to_work, sentence, town_after, true_origin, true_tree,
-  turns, years,
+  Answers, and_list, birthdays, by_sex, day_it_began, deed_of_kin, expect_reads, kin, late_words,
+  moral, paragraphs, results_by, said_of, seemed_to_work, sentence, town_after, true_origin,
+  true_tree, turns, years,
 }
 
 // Plays until the answers run out or the saga is over.
@@ -125,9 +125,10 @@ test "the memoir tells no deed or result that wasn't played" (seed: Int, answers
     for paragraph in chapter(saga, theme).filter(text => text.contains("drew the moral")) {
       expect saga.family.lessons.any(lesson => {
         voice = third_person(saga, lesson.event)
+        (first, late) = saga.results_on(lesson.event, lesson.date)
         paragraph.starts_with("On {in_words(lesson.date)} ")
           and paragraph.contains(voice.fill(saga.tales[lesson.event].deed))
-          and paragraph.contains(voice.sentence(saga.result_on(lesson.event, lesson.date)))
+          and paragraph.contains(voice.sentence(late?.text else first))
       })
     }
   }
@@ -200,12 +201,12 @@ fn true_link(saga: Saga, lesson: Lesson) -> Text {
       + "my {deed_of_kin(saga, saga.heir(), lesson.event)}. {seen} "
       + "It {verdict}, and {pronoun} drew the moral: {moral(saga, lesson)}"
 
-  day = event.deed.outcome.turns else return text
+  day = event.deed.outcome.late_date else return text
   if day <= lesson.date { return text }
 
   // The narrator can't know of a result that's still to come.
   expect day <= saga.family.today
-  later = true_result(saga, lesson.event, saga.result_on(lesson.event, day))
+  later = true_result(saga, lesson.event, late_words(saga, lesson.event))
   "{text} It looked different by {day.year}. {later} But the lesson had set."
 }
 

@@ -20,7 +20,7 @@ pub fn report(edit page: Page, saga: Saga, all_news: [News]) {
       :life_began(generation) => introduce(edit page, saga, generation)
       :chose(event, estranged) => report_choice(edit page, saga, event, estranged)
       :learned(lessons) => report_lessons(edit page, saga, lessons)
-      :turned(event) => report_sequel(edit page, saga, event)
+      :late_result(event) => report_late_result(edit page, saga, event)
       :sibling_chose(event) => report_sibling_choice(edit page, saga, event)
       :told(event, date) => page.paragraph(
         "You tell what came of it. {retelling.results(saga, event, date, second_person)}"
@@ -48,7 +48,12 @@ pub fn report(edit page: Page, saga: Saga, all_news: [News]) {
 }
 
 fn is_in_year_list(news: News) -> Bool {
-  news is :turned(_) | :sibling_chose(_) | :missed_evening(_, _) | :married(_) | :born(_) | :died(_)
+  news is :late_result(_)
+    | :sibling_chose(_)
+    | :missed_evening(_, _)
+    | :married(_)
+    | :born(_)
+    | :died(_)
 }
 
 fn note_year(edit page: Page, date: Date, text: Str) { page.item("  {date.year}  ", text) }
@@ -61,7 +66,7 @@ fn introduce(edit page: Page, saga: Saga, generation: Int) {
 
 fn report_choice(edit page: Page, saga: Saga, id: EventId, estranged: PersonId?) {
   event = saga.family.events[id]
-  page.paragraph(second_person.sentence(saga.tales[id].result))
+  page.paragraph(second_person.sentence(saga.tales[id].results.first))
   if event.motive is :defiance(_, years) {
     page.paragraph(
       "You have overcome it, and it won't hold you again. {sayings.strain(event.deed.way)} "
@@ -74,20 +79,16 @@ fn report_choice(edit page: Page, saga: Saga, id: EventId, estranged: PersonId?)
   }
 }
 
-fn report_sequel(edit page: Page, saga: Saga, id: EventId) {
-  turns = saga.family.events[id].deed.outcome.turns else panic("only a turning event is reported")
-  sequel = saga.result_on(id, turns)
-  note_year(
-    edit page,
-    turns,
-    "More came of {saga.tales[id].title}. {second_person.sentence(sequel)}",
-  )
+fn report_late_result(edit page: Page, saga: Saga, id: EventId) {
+  (_, some(late)) = saga.results_on(id, saga.family.today) else panic("it isn't reported early")
+  text = "More came of {saga.tales[id].title}. {second_person.sentence(late.text)}"
+  note_year(edit page, late.date, text)
 }
 
 fn report_sibling_choice(edit page: Page, saga: Saga, id: EventId) {
   event = saga.family.events[id]
   origin = event.motive.origin() else panic("a brother or sister only acts on a trait")
-  result = third_person(saga, id).sentence(saga.tales[id].result)
+  result = third_person(saga, id).sentence(saga.tales[id].results.first)
   note_year(edit page, event.date, "Your {retelling.deed(saga, saga.generation(), id)}. {result}")
   page.item("        ", "[{event.deed.way.name}, from {saga.tales[origin.event].title}]")
 }
@@ -98,7 +99,7 @@ fn report_guest(edit page: Page, saga: Saga, id: EventId) {
   page.paragraph(
     "Your {relative(saga, saga.generation(), guest)} sits down with the children, and tells how "
       + "{saga.family.people[guest].sex.subject} {voice.fill(saga.tales[id].deed)}. "
-      + voice.sentence(saga.tales[id].result)
+      + voice.sentence(saga.tales[id].results.first)
   )
 }
 

@@ -2,8 +2,8 @@ import ./family { Source }
 import ./ways { Way }
 import ./reading {
   Answers, Turn, and_list, birthdays, may_invite, not_speaking_to, by_sex, deed_of_kin,
-  expect_reads, kin, moral, results_by, said_of, seemed_to_work, sentence, storyless_quarrel,
-  storyless_quarrels, town_after, true_origin, turns, was_played, years,
+  expect_reads, kin, late_words, moral, results_by, said_of, seemed_to_work, sentence,
+  storyless_quarrel, storyless_quarrels, town_after, true_origin, turns, was_played, years,
 }
 
 test "a life's legacy follows how its choices ended" (seed: Int, is_lucky: Bool) {
@@ -138,7 +138,7 @@ fn to_you(text: Str) -> Text { sentence(said_of("you", "your", text)) }
 
 fn result_of_kin(saga: Saga, id: EventId) -> Text {
   actor = saga.family.people[saga.family.events[id].deed.actor]
-  sentence(said_of(actor.name, by_sex(actor, "her", "his"), saga.tales[id].result))
+  sentence(said_of(actor.name, by_sex(actor, "her", "his"), saga.tales[id].results.first))
 }
 
 table strain_mentions(way: Way) -> Str {
@@ -157,7 +157,7 @@ fn what_the_choice_did(turn: Turn) -> List<Text> {
   id = before.family.events.size
   player = before.life().person
   paid = before.family.people[player].dies.year - after.family.people[player].dies.year
-  var texts: List<Text> = [to_you(after.result_on(id, before.family.today))]
+  var texts: List<Text> = [to_you(after.tales[id].results.first)]
   if paid > 0 {
     strain = strain_mentions(after.family.events[id].deed.way)
     texts.push("You have overcome it, ~{strain}~. It has taken {years(paid)} off your life.")
@@ -230,8 +230,8 @@ fn chronicle(saga: Saga, since: Date) -> List<(Date, Text)> {
   }
 
   for id, event in saga.family.events {
-    day = event.deed.outcome.turns else continue
-    entries.push((day, "More came of {saga.tales[id].title}. {to_you(saga.result_on(id, day))}"))
+    day = event.deed.outcome.late_date else continue
+    entries.push((day, "More came of {saga.tales[id].title}. {to_you(late_words(saga, id))}"))
   }
 
   for id, event in saga.family.events {
@@ -304,9 +304,9 @@ test "any story that can be told gives every result that has come, and none that
       told = turn.reply("{answer + 1}")
           .first_where(text => text.starts_with("You tell ") or text.contains(" and tells how "))
         else panic("the story is printed")
-      expect told.contains(sentence(said_of(name, possessive, tale.result)))
-      if tale.sequel is some(sequel) and deed.outcome.turns is some(day) {
-        expect told.contains(sentence(said_of(name, possessive, sequel))) == (day <= telling.date)
+      expect told.contains(sentence(said_of(name, possessive, tale.results.first)))
+      if tale.results.late is some(late) and deed.outcome.late_date is some(day) {
+        expect told.contains(sentence(said_of(name, possessive, late))) == (day <= telling.date)
       }
     }
   }

@@ -307,12 +307,15 @@ pub fn said_of(name: Str, possessive: Str, text: Str) -> Text {
   text.replace("<you>", name).replace("<your>", possessive)
 }
 
+pub fn late_words(saga: Saga, id: EventId) -> Text {
+  saga.tales[id].results.late else panic("a late result has words")
+}
+
 // Returns all that had come of a choice by a day, as it's said of someone.
 pub fn results_by(saga: Saga, id: EventId, day: Date, name: Str, possessive: Str) -> Text {
-  tale = saga.tales[id]
-  var texts: List<Text> = [tale.result]
-  if saga.family.events[id].deed.outcome.turns is some(late) and not (day < late) {
-    texts += ["It looked different by {late.year}.", tale.sequel else panic("it has words")]
+  var texts: List<Text> = [saga.tales[id].results.first]
+  if saga.family.events[id].deed.outcome.late_date is some(late) and not (day < late) {
+    texts += ["It looked different by {late.year}.", late_words(saga, id)]
   }
 
   texts.map(text => sentence(said_of(name, possessive, text))).join(" ")

@@ -4,6 +4,7 @@ import ./family { EventId }
 import ./kinship { relative }
 import ./saga { Saga }
 import ./scenes { Voice }
+import ./tales { LateResult }
 
 // Says who did what, as in "grandfather Josef took the barge", for the heir of a generation.
 pub fn deed(saga: Saga, generation: Int, event: EventId) -> Text {
@@ -13,14 +14,15 @@ pub fn deed(saga: Saga, generation: Int, event: EventId) -> Text {
 
 // Tells all that had come of a choice by this day.
 pub fn results(saga: Saga, event: EventId, day: Date, voice: Voice) -> Text {
-  first = voice.sentence(saga.tales[event].result)
-  if not saga.family.events[event].deed.outcome.has_turned(day) { return first }
-  "{first} {late_result(saga, event, voice)}"
+  match saga.results_on(event, day) {
+    (first, none) => voice.sentence(first)
+    (first, some(late)) => "{voice.sentence(first)} {hindsight(late, voice)}"
+  }
 }
 
-pub fn late_result(saga: Saga, event: EventId, voice: Voice) -> Text {
-  turns = saga.family.events[event].deed.outcome.turns else panic("it has a late result")
-  "It looked different by {turns.year}. {voice.sentence(saga.result_on(event, turns))}"
+// Tells a late result as it's looked back on.
+pub fn hindsight(late: LateResult, voice: Voice) -> Text {
+  "It looked different by {late.date.year}. {voice.sentence(late.text)}"
 }
 
 pub fn third_person(saga: Saga, event: EventId) -> Voice {

@@ -12,6 +12,7 @@ import ./family { Deed, EventId, Family, Lesson, Motive, Outcome, Person, Person
 import ./lives
 import ./names
 import ./scenes { Cast, Scene }
+import ./tales { LateResult, Results, Tale }
 import ./visits
 import ./ways { Theme }
 
@@ -29,9 +30,6 @@ pub fn Life.members(self) -> List<PersonId> {
   if @marriage is some(marriage) { members.push(marriage.spouse) }
   members
 }
-
-// The words for an event. Only <you> and <your> are still blank. `place` is where the player lived.
-pub data Tale { title: Text, place: Text, deed: Text, result: Text, sequel: Text? }
 
 pub type Question =
   | dilemma(Dilemma)
@@ -52,7 +50,7 @@ pub type News =
   | life_began(generation: Int)
   | chose(EventId, estranged: PersonId?)  // It may have cost the player a brother or sister.
   | learned(List<Lesson>)  // These are from one occasion, so they all go the same way.
-  | turned(EventId)
+  | late_result(EventId)
   | sibling_chose(EventId)
   | told(EventId, date: Date)
   | guest_told(EventId)
@@ -74,10 +72,10 @@ pub type Saga {
   news: List<News> = [],
   reported_lessons: Size = 0,  // How many of the family's lessons have been in the news.
 }
-  // Every event has its words, which have a sequel exactly if its result turns.
+  // Every event has its words, which have a late result exactly if the record has a date for one.
   claim @tales.size == @family.events.size
   claim every id, tale in @tales {
-    (tale.sequel is none) == (@family.events[id].deed.outcome.turns is none)
+    (tale.results.late is none) == (@family.events[id].deed.outcome.late_date is none)
   }
   // An invitation is only open in a life that hasn't had its guest, and no guest is forgotten.
   claim if @question is some(:invitation(_, waiting)) {
@@ -122,16 +120,17 @@ fn Saga.departures(self) -> Int {
   )
 }
 
-// Returns the latest result of an event that could be seen on this day.
-pub fn Saga.result_on(self, event: EventId, day: Date) -> Str {
-  claim match @family.events[event].deed.outcome.turns {
-    some(turns) if turns <= day => @tales[event].sequel == result
-    else => @tales[event].result == result
+// Returns an event's first result, and its late one if that could be seen on this day.
+pub fn Saga.results_on(self, event: EventId, day: Date) -> (Str, LateResult?) {
+  // It gives every result that has come, and none that hasn't.
+  claim result.0 == @tales[event].results.first
+  claim match @family.events[event].deed.outcome.late_date {
+    some(date) if date <= day =>
+      result.1 is some(late) and late.date == date and @tales[event].results.late == late.text
+    else => result.1 is none
   }
 
-  tale = @tales[event]
-  if not @family.events[event].deed.outcome.has_turned(day) { return tale.result }
-  tale.sequel else panic("an event that turns has a sequel")
+  @tales[event].results.seen_on(@family.events[event].deed.outcome, day)
 }
 
 // Returns what has happened since the last call, in order.
@@ -156,7 +155,7 @@ pub fn Saga.answer(edit self, answer: Int) {
 
 // Records a choice that's made today, together with its words.
 fn Saga.record_choice(edit self, take deed: Deed, take tale: Tale) -> EventId {
-  proved require (tale.sequel is none) == (deed.outcome.turns is none)
+  proved require (tale.results.late is none) == (deed.outcome.late_date is none)
 
   @tales.push(tale)
 

@@ -40,9 +40,9 @@ test "a late result comes before the player's next choice" (seed: Int) {
   saga = played_out(seed, each(0, 1))
   events = saga.family.events.filter(event => was_played(saga, event))
   for i, event in events {
-    if event.deed.outcome.turns is some(turns) {
-      expect event.date < turns
-      if events.get(i + 1) is some(next) { expect turns < next.date }
+    if event.deed.outcome.late_date is some(late_date) {
+      expect event.date < late_date
+      if events.get(i + 1) is some(next) { expect late_date < next.date }
     }
   }
 }
@@ -124,9 +124,8 @@ test "every text of every scene can be filled from the people who are alive then
       var texts: List<Text> = [dilemma.scene.setup]
       for choice in dilemma.scene.choices {
         texts += [choice.label, choice.sign, choice.deed]
-        for fate in [choice.ends_well, choice.ends_badly] {
-          (first, later) = fate.results()
-          texts += ["{first} {later else ""}"]
+        for results in [choice.ends_well, choice.ends_badly] {
+          texts += ["{results.first} {results.late else ""}"]
         }
       }
 
@@ -174,13 +173,13 @@ test "nobody can pay so much that they die before their part is played" {
   last_year = shortest_life - most_that_can_be_paid(parent)
 
   // A parent's last part is in the youngest child's youth, whose result can come two years later.
-  is_in_sequel = lives.scripts[parent + 1].youth.choices.any(
+  is_in_late_result = lives.scripts[parent + 1].youth.choices.any(
     choice => [choice.ends_well, choice.ends_badly].any(
-      fate => fate is :turns(_, later) and later.contains("<parent>")
+      results => results.late is some(late) and late.contains("<parent>")
     )
   )
 
-  expect last_year > birth_years[2] + youth_year + if is_in_sequel { 2 } else { 0 }
+  expect last_year > birth_years[2] + youth_year + if is_in_late_result { 2 } else { 0 }
   expect shortest_life - most_that_can_be_paid(parent + 1) > handover_year
 }
 
@@ -216,16 +215,13 @@ test "the result that's told is the one that the children judge" (seed: Int, ans
     event = saga.family.events[id]
     expect event.deed.way == choice.way
     for day in [event.date, calendar.months_after(event.date, 24)] {
-      // A fate that turns begins with the opposite of its ending.
+      // A choice that has a late result begins with the opposite of its ending.
       (good, bad) = (choice.ends_well, choice.ends_badly)
       (same, other) = if event.deed.outcome.looks_good(day) { (good, bad) } else { (bad, good) }
-      var fitting: List<Text> = [
-        match same {
-          :plain(text) | :turns(_, text) => text
-        },
-      ]
-      if other is :turns(first, _) { fitting.push(first) }
-      expect fitting.any(text => dilemma.cast.fill(text) == saga.result_on(id, day))
+      var fitting: List<Text> = [same.late else same.first]
+      if other.late is not none { fitting.push(other.first) }
+      (first, late) = saga.results_on(id, day)
+      expect fitting.any(text => dilemma.cast.fill(text) == (late?.text else first))
     }
   }
 }
@@ -447,7 +443,9 @@ test "a sibling acts once on each trait, on its birthday, unwatched and for noth
 
     events = saga.family.events.filter(event => event.deed.actor == sibling)
     expect events.map(event => (event.date, event.deed.way, event.motive)) == expected
-    expect events.all(event => event.deed.witnesses.is_empty() and event.deed.outcome.turns is none)
+    expect events.all(
+      event => event.deed.witnesses.is_empty() and event.deed.outcome.late_date is none
+    )
     expect birthdays(born, saga.family.people[sibling].dies) >= 72
   }
 }
@@ -464,7 +462,8 @@ test "a sibling's deed is of their period, has the result that's judged, and nev
       each => each.deed.replace("\n", " ") == saga.tales[id].deed
     ) else panic("it's one of this generation's")
     result = if event.deed.outcome.began_well { anecdote.went_well } else { anecdote.went_badly }
-    expect anecdote.way == event.deed.way and saga.tales[id].result == result.replace("\n", " ")
+    expect anecdote.way == event.deed.way
+    expect saga.tales[id].results.first == result.replace("\n", " ")
     expect saga.tales[id].title == "{saga.family.people[event.deed.actor].name}'s story"
   }
 }

@@ -3,27 +3,16 @@
 // Their text has blanks, such as <spouse>, which a `Cast` fills. A deed or a result is told to the
 // player and again in the memoir, so it's in the past tense, and a `Voice` fills its <you> and
 // <your>. A first result has to be something that a child could see at the time.
+import ./tales { Results }
 import ./ways { Way }
-
-pub type Fate =
-  | plain(Text)                      // It's what it seems.
-  | turns(first: Text, later: Text)  // It seems the opposite at first.
-
-// Returns the first result, and the later one if there is one.
-pub fn Fate.results(self) -> (Str, Str?) {
-  match self {
-    :plain(result) => (result, none)
-    :turns(first, later) => (first, later)
-  }
-}
 
 pub data Choice {
   way: Way,
   label: Text,
   deed: Text,  // This follows a subject, as in "Anton took the barge".
   sign: Text,  // A hint that this is the choice that will end well.
-  ends_well: Fate,
-  ends_badly: Fate,
+  ends_well: Results,
+  ends_badly: Results,
 }
 
 // Its day of the month is drawn, so its text can't say which day of the week or the year it is.
@@ -59,6 +48,10 @@ pub fn Cast.fill(self, text: Str) -> Text {
   var filled = one_line(text)
   for (blank, name) in @blanks { filled = filled.replace("<{blank}>", name) }
   filled
+}
+
+pub fn Cast.fill_results(self, results: Results) -> Results {
+  Results { first: @fill(results.first), late: results.late.map(text => @fill(text)) }
 }
 
 // How the person who chose is spoken of.

@@ -383,7 +383,10 @@ fn facts_of(seed: Int) -> Text {
   })
 
   record = played[played.size - 1].after.family
-  "{luck} {record.today} {record.people} {record.events} {record.tellings} {record.lessons}"
+
+  // A record prints its fields' names, and this one had another when the digest was taken.
+  events = "{record.events}".replace("late_date:", "turns:")
+  "{luck} {record.today} {record.people} {events} {record.tellings} {record.lessons}"
 }
 
 // No rewording changes this digest, so it should never need taking again.

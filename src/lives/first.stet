@@ -1,5 +1,6 @@
 // The founder, in the days of barges and lamp oil.
 import ../scenes { Choice, Scene, Script }
+import ../tales { Results }
 
 pub const script = Script {
   opening: """
@@ -25,31 +26,37 @@ const barge = Scene {
       label: "Take the second bench, and stay in <home>.",
       deed: "let the barge go and stayed at Orlo's bench",
       sign: "Orlo has no son, and lately he has begun to say \"we\".",
-      ends_well: :turns(
-        """
+      ends_well: Results {
+        first: """
           Orlo docked a week's pay that same evening for a spoiled heel, and the barge went round
           the bend with somebody singing on it.
           """,
-        "Orlo put down his awl for good and gave <you> the shop, lasts and all.",
-      ),
-      ends_badly: :plain("""
-        With the barge safely gone, Orlo mentioned a nephew who would be having the shop, and
-        halved the wage.
-        """),
+        late: "Orlo put down his awl for good and gave <you> the shop, lasts and all.",
+      },
+      ends_badly: Results {
+        first: """
+          With the barge safely gone, Orlo mentioned a nephew who would be having the shop, and
+          halved the wage.
+          """,
+      },
     },
     Choice {
       way: :wandering,
       label: "Take the barge to <away>.",
       deed: "took the barge to <away> with one bag and an awl",
       sign: "The bargemen say that half of <away> is going about in string and newspaper.",
-      ends_well: :plain("""
-        There were three orders before the barge was tied up, and a dry room over a bakery by
-        nightfall.
-        """),
-      ends_badly: :plain("""
-        The bag was stolen on the quay, and <away> turned out to have eleven shoemakers already,
-        all of them cousins.
-        """),
+      ends_well: Results {
+        first: """
+          There were three orders before the barge was tied up, and a dry room over a bakery by
+          nightfall.
+          """,
+      },
+      ends_badly: Results {
+        first: """
+          The bag was stolen on the quay, and <away> turned out to have eleven shoemakers already,
+          all of them cousins.
+          """,
+      },
     },
   ],
 }
@@ -68,40 +75,44 @@ const corner_shop = Scene {
       label: "Put the tin back on the shelf.",
       deed: "put the tea tin back on the shelf and let the corner shop go",
       sign: "You did notice that the draper kept his counter standing on bricks.",
-      ends_well: :turns(
-        """
+      ends_well: Results {
+        first: """
           A rival had the lease by noon, and <your> own customers walked past the door to look at
           his window.
           """,
-        """
+        late: """
           The corner shop sank into its own cellar and took the rival's savings with it. The tea tin
           was heavier than ever.
           """,
-      ),
-      ends_badly: :plain("""
-        The baker took it instead, and came round that evening to say he'd have paid double.
-        Supper was eaten in silence.
-        """),
+      },
+      ends_badly: Results {
+        first: """
+          The baker took it instead, and came round that evening to say he'd have paid double.
+          Supper was eaten in silence.
+          """,
+      },
     },
     Choice {
       way: :daring,
       label: "Empty the tin, and take the lease.",
       deed: "emptied the tea tin to take the corner shop",
       sign: "Men with striped poles have been measuring the market place for a tram stop.",
-      ends_well: :plain("""
-        People stood three deep at the window. There was a goose on the table that week, and it
-        wasn't even a holiday.
-        """),
-      ends_badly: :turns(
-        """
+      ends_well: Results {
+        first: """
+          People stood three deep at the window. There was a goose on the table that week, and it
+          wasn't even a holiday.
+          """,
+      },
+      ends_badly: Results {
+        first: """
           The name went up in gold leaf, the bell over the door never stopped, and there were
           oranges by the basket.
           """,
-        """
+        late: """
           The corner shop's floor gave way, and the lease said who must pay. It was back to the old
           premises, with a debt.
           """,
-      ),
+      },
     },
   ],
 }
@@ -119,37 +130,43 @@ const flood = Scene {
       label: "Pick up a shovel.",
       deed: "sent the carter away and dug the house out of the mud",
       sign: "The mayor's own piano was ruined, and he is talking about an embankment.",
-      ends_well: :plain("""
-        The whole street dug out one house after another, and ate from one pot by lantern light.
-        It was almost like a holiday.
-        """),
-      ends_badly: :turns(
-        "By dark the stove was lit again, and <spouse> found the clock in a hedge, still going.",
-        """
+      ends_well: Results {
+        first: """
+          The whole street dug out one house after another, and ate from one pot by lantern light.
+          It was almost like a holiday.
+          """,
+      },
+      ends_badly: Results {
+        first: """
+          By dark the stove was lit again, and <spouse> found the clock in a hedge, still going.
+          """,
+        late: """
           The damp had never left the walls. It rotted the whole stock of leather, and gave <spouse>
           a cough for life.
           """,
-      ),
+      },
     },
     Choice {
       way: :wandering,
       label: "Load the cart for <away>.",
       deed: "loaded what the flood had left onto a cart for <away>",
       sign: "An old woman shows you two other lines on her wall, both of them higher.",
-      ends_well: :turns(
-        """
+      ends_well: Results {
+        first: """
           It rained the whole way, the cat ran off at the first inn, and the only lodging in <away>
           was a stable.
           """,
-        """
+        late: """
           The river took the old street altogether. By then there was a dry shop in <away>, with a
           waiting list.
           """,
-      ),
-      ends_badly: :plain("""
-        The cart overturned at the ford with the lasts in it. They floated off toward <home>, and
-        the family walked on to <away>.
-        """),
+      },
+      ends_badly: Results {
+        first: """
+          The cart overturned at the ford with the lasts in it. They floated off toward <home>, and
+          the family walked on to <away>.
+          """,
+      },
     },
   ],
 }
@@ -170,14 +187,18 @@ const watch = Scene {
         You can see that the cuffs below it have been turned twice. It may be all that <sibling>
         has.
         """,
-      ends_well: :plain("""
-        Over the pudding <sibling> broke down, and laid the watch beside <your> plate. It was
-        agreed to take it in turns, and there was singing.
-        """),
-      ends_badly: :plain("""
-        Finding it so easy, <sibling> went home with the carving set as well, and <spouse> washed
-        up very loudly.
-        """),
+      ends_well: Results {
+        first: """
+          Over the pudding <sibling> broke down, and laid the watch beside <your> plate. It was
+          agreed to take it in turns, and there was singing.
+          """,
+      },
+      ends_badly: Results {
+        first: """
+          Finding it so easy, <sibling> went home with the carving set as well, and <spouse> washed
+          up very loudly.
+          """,
+      },
     },
     Choice {
       way: :pride,
@@ -186,26 +207,26 @@ const watch = Scene {
       sign: """
         It was the same with the feather bed, and <sibling> has never respected anyone who gave way.
         """,
-      ends_well: :turns(
-        """
+      ends_well: Results {
+        first: """
           The watch was thrown in the soup, and the door slammed so hard that a plate fell off the
           wall.
           """,
-        """
+        late: """
           A parcel came from <sibling> with a new watch glass in it, and the first apology that
           anyone could remember.
           """,
-      ),
-      ends_badly: :turns(
-        """
+      },
+      ends_badly: Results {
+        first: """
           The watch came across the table without a word. It went from ear to ear all evening,
           ticking beautifully.
           """,
-        """
+        late: """
           It came out that <sibling> had been in the poorhouse infirmary for weeks, and had told
           them there was no family to send for.
           """,
-      ),
+      },
     },
   ],
 }
@@ -224,34 +245,40 @@ const patron_saint = Scene {
       label: "Put up the shutters, and finish the boots.",
       deed: "called off the shoemakers' supper and worked through the night",
       sign: "The new quartermaster is said to carry a watch in each hand.",
-      ends_well: :plain("""
-        <you> and <spouse> sat up waxing thread and toasting bread at the stove, and at dawn the
-        quartermaster paid in gold.
-        """),
-      ends_badly: :plain("""
-        The fiddler could be heard all night from a rival's yard. In the morning the quartermaster
-        came late, having been there too.
-        """),
+      ends_well: Results {
+        first: """
+          <you> and <spouse> sat up waxing thread and toasting bread at the stove, and at dawn the
+          quartermaster paid in gold.
+          """,
+      },
+      ends_badly: Results {
+        first: """
+          The fiddler could be heard all night from a rival's yard. In the morning the quartermaster
+          came late, having been there too.
+          """,
+      },
     },
     Choice {
       way: :festivity,
       label: "Push back the benches, and roll in the barrel.",
       deed: "pushed back the benches and gave forty shoemakers their supper",
       sign: "It occurs to you that forty shoemakers are eighty hands.",
-      ends_well: :plain("""
-        They danced until two, and then the guests sat down on the floor and finished the
-        garrison's boots, still singing.
-        """),
-      ends_badly: :turns(
-        """
+      ends_well: Results {
+        first: """
+          They danced until two, and then the guests sat down on the floor and finished the
+          garrison's boots, still singing.
+          """,
+      },
+      ends_badly: Results {
+        first: """
           It was the best night that the street had ever seen, and <you> went round the yard on the
           tanners' shoulders.
           """,
-        """
+        late: """
           The garrison had not forgotten its late boots. The contract went elsewhere, and not one of
           the forty would lend a coin.
           """,
-      ),
+      },
     },
   ],
 }

@@ -1,6 +1,7 @@
 // The fourth generation, in the days of television and shoes that nobody mends.
 import ../anecdotes/fourth { anecdotes }
 import ../scenes { Choice, Scene, Script }
+import ../tales { Results }
 
 pub const script = Script {
   opening: """
@@ -29,34 +30,38 @@ const envelope = Scene {
         put the envelope from <parent> into a sensible flat, and the purple boots into a drawer
         """,
       sign: "Even your friends go quiet when you show them the drawings.",
-      ends_well: :plain("""
-        The flat had a south window and a key that was nobody else's, and <parent> came round and
-        approved of the plumbing.
-        """),
-      ends_badly: :turns(
-        "The flat was warm and dry, and everybody said how sensible it was.",
-        """
+      ends_well: Results {
+        first: """
+          The flat had a south window and a key that was nobody else's, and <parent> came round and
+          approved of the plumbing.
+          """,
+      },
+      ends_badly: Results {
+        first: "The flat was warm and dry, and everybody said how sensible it was.",
+        late: """
           Somebody else had thought of purple boots, and was on television, getting out of a
           helicopter.
           """,
-      ),
+      },
     },
     Choice {
       way: :daring,
       label: "Order the purple leather.",
       deed: "spent <parent>'s whole envelope on a stall full of purple boots",
       sign: "A boy with a guitar has offered you his coat for the sample pair.",
-      ends_well: :turns(
-        "The stall sold one pair, and it was to <parent>, in dark glasses.",
-        """
+      ends_well: Results {
+        first: "The stall sold one pair, and it was to <parent>, in dark glasses.",
+        late: """
           A singer wore the boots on the cover of a record, and the line for them went twice round
           the market.
           """,
-      ),
-      ends_badly: :plain("""
-        It rained on the first morning, and the dye ran. There were purple footprints all over
-        <home>, leading back for refunds.
-        """),
+      },
+      ends_badly: Results {
+        first: """
+          It rained on the first morning, and the dye ran. There were purple footprints all over
+          <home>, leading back for refunds.
+          """,
+      },
     },
   ],
 }
@@ -75,20 +80,22 @@ const catalog = Scene {
       label: "Keep the pension, and cut keys on the side.",
       deed: "kept the pension safe, and cut keys rather than print a catalog",
       sign: "There's talk of a postal strike.",
-      ends_well: :turns(
-        """
+      ends_well: Results {
+        first: """
           The key machine shrieked all day, and a customer asked, kindly, whether <you> had once
           been a shoemaker.
           """,
-        """
+        late: """
           A slump took every shop in the street that owed money. One light was still on, and there
           was a holiday by the sea as well.
           """,
-      ),
-      ends_badly: :plain("""
-        That Sunday's paper had six pages on the return of handmade shoes, all about somebody
-        else. <spouse> lit the fire with it.
-        """),
+      },
+      ends_badly: Results {
+        first: """
+          That Sunday's paper had six pages on the return of handmade shoes, all about somebody
+          else. <spouse> lit the fire with it.
+          """,
+      },
     },
     Choice {
       way: :daring,
@@ -97,20 +104,22 @@ const catalog = Scene {
       sign: """
         A stranger from abroad has just traced round his foot on your counter, and left his address.
         """,
-      ends_well: :plain("""
-        Within the week the postman needed a second bag. <spouse> sat on the stairs, opening
-        envelopes with foreign stamps.
-        """),
-      ends_badly: :turns(
-        """
+      ends_well: Results {
+        first: """
+          Within the week the postman needed a second bag. <spouse> sat on the stairs, opening
+          envelopes with foreign stamps.
+          """,
+      },
+      ends_badly: Results {
+        first: """
           The catalogs came, smelling wonderful, with the brown shoes on the cover. There was
           champagne out of teacups.
           """,
-        """
+        late: """
           The catalog had brought in eleven orders altogether. The rest of the copies were
           insulating the loft.
           """,
-      ),
+      },
     },
   ],
 }
@@ -129,34 +138,40 @@ const other_career = Scene {
       label: "Say that the family belongs in <home>.",
       deed: "kept the family in <home> when <spouse> was offered the job of a lifetime",
       sign: "The firm's name has been in the papers, on the wrong pages.",
-      ends_well: :turns(
-        """
+      ends_well: Results {
+        first: """
           <spouse> said that it was quite all right, and went and sat in the car in the garage until
           dark.
           """,
-        """
+        late: """
           The firm in <away> collapsed, with arrests. <spouse> had found something better, ten
           minutes' walk from the door.
           """,
-      ),
-      ends_badly: :plain("""
-        <spouse> wrote the refusal at the kitchen table, and that night made up the bed in the
-        spare room.
-        """),
+      },
+      ends_badly: Results {
+        first: """
+          <spouse> wrote the refusal at the kitchen table, and that night made up the bed in the
+          spare room.
+          """,
+      },
     },
     Choice {
       way: :wandering,
       label: "Start wrapping the lasts in newspaper.",
       deed: "packed up the shop and followed <spouse> to <away>",
       sign: "You have found a street map of <away> in the bathroom, worn through at the folds.",
-      ends_well: :plain("""
-        <spouse> sang for the whole length of the motorway. The first meal was chips on a packing
-        case, and nobody has had a better.
-        """),
-      ends_badly: :plain("""
-        The flat in <away> was on the ninth floor, and the lift was broken. The job had been given
-        to somebody's nephew.
-        """),
+      ends_well: Results {
+        first: """
+          <spouse> sang for the whole length of the motorway. The first meal was chips on a packing
+          case, and nobody has had a better.
+          """,
+      },
+      ends_badly: Results {
+        first: """
+          The flat in <away> was on the ninth floor, and the lift was broken. The job had been given
+          to somebody's nephew.
+          """,
+      },
     },
   ],
 }
@@ -178,31 +193,37 @@ const name_over_door = Scene {
         signed the family name over to a slipper firm, to keep the peace with <your> <kin> <sibling>
         """,
       sign: "You know, though you aren't supposed to, that <sibling> is about to lose the house.",
-      ends_well: :plain("""
-        <sibling> went out to the garden for a while, came back red-eyed, and did all the washing
-        up. It was the easiest family dinner in years.
-        """),
-      ends_badly: :turns(
-        "There were heaps of presents, and <sibling> took <you> for a ride in a new car.",
-        """
+      ends_well: Results {
+        first: """
+          <sibling> went out to the garden for a while, came back red-eyed, and did all the washing
+          up. It was the easiest family dinner in years.
+          """,
+      },
+      ends_badly: Results {
+        first: "There were heaps of presents, and <sibling> took <you> for a ride in a new car.",
+        late: """
           The slipper firm's lawyers made <you> take the name down from over the shop. <sibling>
           sent a postcard from a beach.
           """,
-      ),
+      },
     },
     Choice {
       way: :pride,
       label: "Put the pen in the gravy.",
       deed: "put the pen in the gravy rather than let <your> <kin> <sibling> sell the family name",
       sign: "You have had a sample slipper for a week, and it has already come in two.",
-      ends_well: :plain("""
-        There was a terrible silence, and then <sibling> began to laugh, and confessed to hating
-        the slippers. The contract lit the pudding.
-        """),
-      ends_badly: :plain("""
-        Things were said that had been kept since the nursery. <sibling> left before the pudding,
-        and took the photograph albums.
-        """),
+      ends_well: Results {
+        first: """
+          There was a terrible silence, and then <sibling> began to laugh, and confessed to hating
+          the slippers. The contract lit the pudding.
+          """,
+      },
+      ends_badly: Results {
+        first: """
+          Things were said that had been kept since the nursery. <sibling> left before the pudding,
+          and took the photograph albums.
+          """,
+      },
     },
   ],
 }
@@ -221,14 +242,18 @@ const reunion = Scene {
       label: "Send everyone a nice card.",
       deed: "sent cards instead of holding the great family reunion",
       sign: "Two of the replies so far have come through solicitors.",
-      ends_well: :plain("""
-        The day was spent on a hill instead, with a flask and a kite, and the brown shoes were
-        taken along for the walk.
-        """),
-      ends_badly: :plain("""
-        The cousin held it anyway, and rang up from the middle of it. The singing could be heard
-        all over the silent kitchen.
-        """),
+      ends_well: Results {
+        first: """
+          The day was spent on a hill instead, with a flask and a kite, and the brown shoes were
+          taken along for the walk.
+          """,
+      },
+      ends_badly: Results {
+        first: """
+          The cousin held it anyway, and rang up from the middle of it. The singing could be heard
+          all over the silent kitchen.
+          """,
+      },
     },
     Choice {
       way: :festivity,
@@ -238,26 +263,26 @@ const reunion = Scene {
         The oldest of the cousins has written, in pencil, that she would like to see everyone once
         more.
         """,
-      ends_well: :turns(
-        """
+      ends_well: Results {
+        first: """
           An old grievance was reopened during the soup, the cake was sat on, and <you> swept up
           alone until one in the morning.
           """,
-        """
+        late: """
           People who had met at the reunion were still writing to each other. The photograph, sat-on
           cake and all, hung in nine houses.
           """,
-      ),
-      ends_badly: :turns(
-        """
+      },
+      ends_badly: Results {
+        first: """
           Ninety people with the same chin did the conga, and the brown shoes were carried round on
           a cushion.
           """,
-        """
+        late: """
           Something that <you> had said in the speech had gone round the family and grown. Half of
           them now returned their cards unopened.
           """,
-      ),
+      },
     },
   ],
 }

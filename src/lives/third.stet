@@ -1,6 +1,7 @@
 // The third generation, in the days of the telephone and the motor van.
 import ../anecdotes/third { anecdotes }
 import ../scenes { Choice, Scene, Script }
+import ../tales { Results }
 
 pub const script = Script {
   opening: """
@@ -27,14 +28,18 @@ const diploma = Scene {
       label: "Walk home, and leave the diploma by the teapot.",
       deed: "missed the graduation steamer to carry <your> diploma home to <parent>",
       sign: "The steamer's captain has been celebrating something too.",
-      ends_well: :plain("""
-        It was read twice, with spectacles and without. Then <parent> fetched a bottle that nobody
-        had known was in the house.
-        """),
-      ends_badly: :plain("""
-        "That won't sole a boot," said <parent>, and stood the teapot on it. The steamer could be
-        heard hooting until four.
-        """),
+      ends_well: Results {
+        first: """
+          It was read twice, with spectacles and without. Then <parent> fetched a bottle that nobody
+          had known was in the house.
+          """,
+      },
+      ends_badly: Results {
+        first: """
+          "That won't sole a boot," said <parent>, and stood the teapot on it. The steamer could be
+          heard hooting until four.
+          """,
+      },
     },
     Choice {
       way: :festivity,
@@ -43,23 +48,25 @@ const diploma = Scene {
       sign: """
         Everyone who will matter in the trade for the next forty years is going up the gangplank.
         """,
-      ends_well: :turns(
-        """
+      ends_well: Results {
+        first: """
           The diploma blew overboard, and <you> came home at breakfast time, green, in somebody
           else's hat.
           """,
-        """
+        late: """
           The owner of the hat had become the buyer for a department store, and wouldn't hear of any
           other shoemaker.
           """,
-      ),
-      ends_badly: :turns(
-        "There were paper lanterns and a saxophone, and the sun came up as if it had been ordered.",
-        """
+      },
+      ends_badly: Results {
+        first: """
+          There were paper lanterns and a saxophone, and the sun came up as if it had been ordered.
+          """,
+        late: """
           It came out that <parent> had heard after all, and had sat up all that night beside a
           cake.
           """,
-      ),
+      },
     },
   ],
 }
@@ -78,37 +85,43 @@ const sandals = Scene {
       label: "Keep the house out of it.",
       deed: "refused to borrow against the house for two thousand pairs of sandals",
       sign: "It does cross your mind to wonder what bankrupted him.",
-      ends_well: :plain("""
-        The man who bought them opened the crates in the street, and they were all left feet.
-        There was ice cream, out of sheer relief.
-        """),
-      ends_badly: :plain("""
-        A heat wave began that very week. Another man sold the lot from the van, parked outside
-        <your> door, while <spouse> watched.
-        """),
+      ends_well: Results {
+        first: """
+          The man who bought them opened the crates in the street, and they were all left feet.
+          There was ice cream, out of sheer relief.
+          """,
+      },
+      ends_badly: Results {
+        first: """
+          A heat wave began that very week. Another man sold the lot from the van, parked outside
+          <your> door, while <spouse> watched.
+          """,
+      },
     },
     Choice {
       way: :daring,
       label: "Take the loan, and the van.",
       deed: "borrowed against the house for a van full of sandals",
       sign: "A film star has just been photographed in something very like them.",
-      ends_well: :turns(
-        """
+      ends_well: Results {
+        first: """
           The crates filled every room, the bath included. It began to rain, and a man from the bank
           came to measure the parlor.
           """,
-        """
+        late: """
           The last of the sandals went at the seaside, for five times their cost. The loan was torn
           up and thrown off the pier.
           """,
-      ),
-      ends_badly: :turns(
-        "Two hundred pairs went in a day, and <you> rode home on top of the van, eating cherries.",
-        """
+      },
+      ends_badly: Results {
+        first: """
+          Two hundred pairs went in a day, and <you> rode home on top of the van, eating cherries.
+          """,
+        late: """
           The other eighteen hundred pairs never sold. The bank took the van, and then the upstairs
           of the house for lodgers.
           """,
-      ),
+      },
     },
   ],
 }
@@ -127,40 +140,44 @@ const new_road = Scene {
       label: "Borrow the chain.",
       deed: "refused to give up the house in <home> for the council's new road",
       sign: "A reporter has arrived, and there's an election coming.",
-      ends_well: :turns(
-        """
+      ends_well: Results {
+        first: """
           The water was cut off by teatime. Men in hats stood about in the garden, and people threw
           things from the bus.
           """,
-        """
+        late: """
           The road was built with a bend in it. Everyone had to slow down there, just opposite the
           shop window.
           """,
-      ),
-      ends_badly: :turns(
-        """
+      },
+      ends_badly: Results {
+        first: """
           The bulldozer turned round and went away, and the street gave three cheers and had a
           bonfire.
           """,
-        """
+        late: """
           The road was built after all, on legs, a yard from the bedroom window. Nobody could stop
           to buy shoes, or sleep.
           """,
-      ),
+      },
     },
     Choice {
       way: :wandering,
       label: "Sign, and go to <away>.",
       deed: "signed the house over to the road builders and moved to <away>",
       sign: "The rest of the street has signed already, and is taking down its curtains.",
-      ends_well: :plain("""
-        The new place had a bathroom indoors and a view of hills, and people came round with a pie
-        before the beds were up.
-        """),
-      ends_badly: :plain("""
-        The new shop stood in a field of mud, with no roof on it yet. The door frame with
-        everyone's heights had been left behind.
-        """),
+      ends_well: Results {
+        first: """
+          The new place had a bathroom indoors and a view of hills, and people came round with a pie
+          before the beds were up.
+          """,
+      },
+      ends_badly: Results {
+        first: """
+          The new shop stood in a field of mud, with no roof on it yet. The door frame with
+          everyone's heights had been left behind.
+          """,
+      },
     },
   ],
 }
@@ -183,28 +200,38 @@ const ledger = Scene {
         was
         """,
       sign: "Each sum went missing on the first of the month, when the hospital sends its bills.",
-      ends_well: :plain("""
-        It all came out, and it was only doctors. <sibling> cried, the buns were eaten, and a way
-        was found to pay.
-        """),
-      ends_badly: :turns(
-        "There were promises and embraces, and <sibling> stayed to supper and did card tricks.",
-        "<sibling> had gone on just as before, with a better pencil. The bailiff explained it.",
-      ),
+      ends_well: Results {
+        first: """
+          It all came out, and it was only doctors. <sibling> cried, the buns were eaten, and a way
+          was found to pay.
+          """,
+      },
+      ends_badly: Results {
+        first: """
+          There were promises and embraces, and <sibling> stayed to supper and did card tricks.
+          """,
+        late: """
+          <sibling> had gone on just as before, with a better pencil. The bailiff explained it.
+          """,
+      },
     },
     Choice {
       way: :pride,
       label: "Read the figures aloud.",
       deed: "read out, to <your> <kin> <sibling>, every sum that was missing from the till",
       sign: "A racing paper is sticking out from under the buns.",
-      ends_well: :plain("""
-        By the third page <sibling> had turned out both pockets and sworn off horses, and even
-        seemed glad to be stopped.
-        """),
-      ends_badly: :plain("""
-        Without a word <sibling> laid a hospital bill on the ledger, and left. The buns stayed on
-        the counter until they were hard.
-        """),
+      ends_well: Results {
+        first: """
+          By the third page <sibling> had turned out both pockets and sworn off horses, and even
+          seemed glad to be stopped.
+          """,
+      },
+      ends_badly: Results {
+        first: """
+          Without a word <sibling> laid a hospital bill on the ledger, and left. The buns stayed on
+          the counter until they were hard.
+          """,
+      },
     },
   ],
 }
@@ -223,20 +250,22 @@ const lantern_night = Scene {
       label: "Leave the porch dark.",
       deed: "kept the porch dark and the door shut on Lantern Night",
       sign: "There's influenza at the school, and half the street is coughing.",
-      ends_well: :turns(
-        """
+      ends_well: Results {
+        first: """
           <you> and <spouse> sat in the back kitchen with a tin of sardines, listening to people go
           by to other houses.
           """,
-        """
+        late: """
           What had been saved that night saw the shop through a worse year, when three louder houses
           in the street were sold up.
           """,
-      ),
-      ends_badly: :plain("""
-        The carol singers saw the curtain move, and sang something specially composed. All <home>
-        knew the words by morning.
-        """),
+      },
+      ends_badly: Results {
+        first: """
+          The carol singers saw the curtain move, and sang something specially composed. All <home>
+          knew the words by morning.
+          """,
+      },
     },
     Choice {
       way: :festivity,
@@ -245,14 +274,18 @@ const lantern_night = Scene {
       sign: """
         The neighbors know how things stand, and you have seen some of them carrying covered dishes.
         """,
-      ends_well: :plain("""
-        Sixty people came, and every one of them brought something. There was more in the larder
-        afterwards than before.
-        """),
-      ends_badly: :plain("""
-        Strangers ate everything, down to the next day's bread, and one of them left <you> the
-        influenza.
-        """),
+      ends_well: Results {
+        first: """
+          Sixty people came, and every one of them brought something. There was more in the larder
+          afterwards than before.
+          """,
+      },
+      ends_badly: Results {
+        first: """
+          Strangers ate everything, down to the next day's bread, and one of them left <you> the
+          influenza.
+          """,
+      },
     },
   ],
 }

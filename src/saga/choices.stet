@@ -82,7 +82,7 @@ fn Saga.choose(edit self, dilemma: Dilemma, answer: Int) {
     and event.deed.actor == (old self).life().person
     and event.deed.way == dilemma.scene.choices[answer].way
     and event.deed.witnesses == dilemma.present
-    and event.deed.outcome.looks_good(event.deed.outcome.turns else event.date)
+    and event.deed.outcome.looks_good(event.deed.outcome.late_date else event.date)
       == (answer == dilemma.lucky)
 
   // Pride that ends badly in a quarrel with a sibling estranges them, and no other choice does.
@@ -94,30 +94,22 @@ fn Saga.choose(edit self, dilemma: Dilemma, answer: Int) {
   }
 
   // Its witnesses can't see a late result yet.
-  claim if @family.events.last()?.deed.outcome.turns is some(turns) { @family.today < turns }
+  claim if @family.events.last()?.deed.outcome.late_date is some(date) { @family.today < date }
   claim @family.today == old @family.today and @family.events.last()?.date == @family.today
 
   choice = dilemma.scene.choices[answer]
   ends_well = answer == dilemma.lucky
+  results = if ends_well { choice.ends_well } else { choice.ends_badly }
 
-  (result, sequel) = (if ends_well { choice.ends_well } else { choice.ends_badly }).results()
-
-  // This is drawn even if it isn't needed, so that no choice changes the luck that follows it.
-  turns = @draw_sequel_day()
-  outcome = if sequel is none {
-    Outcome { began_well: ends_well }
-  } else {
-    Outcome { began_well: not ends_well, turns }
-  }
-
+  // The date is drawn even if it isn't needed, so that no choice changes the luck that follows it.
+  outcome = results.outcome(ends_well, @draw_late_date())
   deed = Deed { actor: @life().person, way: choice.way, witnesses: dilemma.present, outcome }
 
   tale = Tale {
     title: dilemma.scene.title,
     place: @home(),
     deed: dilemma.cast.fill(choice.deed),
-    result: dilemma.cast.fill(result),
-    sequel: sequel.map(text => dilemma.cast.fill(text)),
+    results: dilemma.cast.fill_results(results),
   }
 
   event = @record_choice(deed, tale)
@@ -127,7 +119,7 @@ fn Saga.choose(edit self, dilemma: Dilemma, answer: Int) {
 }
 
 // This is always before the next turning point, which might move the family away from the scene.
-fn Saga.draw_sequel_day(edit self) -> Date {
+fn Saga.draw_late_date(edit self) -> Date {
   calendar.months_after(@draw_day(@family.today.year, @family.today.month), @rng.between(14, 23))
 }
 
@@ -157,8 +149,7 @@ fn Saga.follow_trait(edit self, sibling: PersonId, theme: Theme, goes_well: Bool
     title: visits.story_title(@family.people[sibling].name),
     place: @home(),
     deed: scenes.one_line(anecdote.deed),
-    result: scenes.one_line(result),
-    sequel: none,
+    results: Results { first: scenes.one_line(result) },
   }
 
   deed = Deed { actor: sibling, way, witnesses: [], outcome: Outcome { began_well: goes_well } }

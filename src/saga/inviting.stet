@@ -215,8 +215,7 @@ fn Saga.make_up(edit self, sibling: PersonId) {
     title: visits.title,
     place: @home(),
     deed: cast.fill(visits.making_up),
-    result: cast.fill(visits.made_up),
-    sequel: none,
+    results: Results { first: cast.fill(visits.made_up) },
   }
 
   witnesses = @family.children(player)

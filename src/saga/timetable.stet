@@ -95,8 +95,8 @@ fn Saga.wait_until(edit self, day: Date) {
   }
 
   claim every id, event in old @family.events {
-    if event.deed.outcome.turns is some(turns) and old @family.today < turns <= day {
-      @news.has(:turned(id))
+    if event.deed.outcome.late_date is some(date) and old @family.today < date <= day {
+      @news.has(:late_result(id))
     }
   }
 
@@ -115,14 +115,14 @@ fn Saga.wait_until(edit self, day: Date) {
   for id, event in @family.events {
     invariant every earlier, person in @family.people { due.has((person.dies, :died(earlier))) }
     invariant every earlier in 0..id {
-      if @family.events[earlier].deed.outcome.turns is some(turns) {
-        due.has((turns, :turned(earlier)))
+      if @family.events[earlier].deed.outcome.late_date is some(date) {
+        due.has((date, :late_result(earlier)))
       }
     }
 
     invariant every item in due { date_of(@family, item.1) == item.0 }
 
-    if event.deed.outcome.turns is some(turns) { due.push((turns, :turned(id))) }
+    if event.deed.outcome.late_date is some(date) { due.push((date, :late_result(id))) }
   }
 
   passed = due.filter(item => @family.today < item.0 and item.0 <= day)
@@ -133,7 +133,7 @@ fn Saga.wait_until(edit self, day: Date) {
 spec fn date_of(family: Family, news: News) -> Date? {
   match news {
     :died(id) => family.people.get(id)?.dies
-    :turned(id) => family.events.get(id)?.deed.outcome.turns
+    :late_result(id) => family.events.get(id)?.deed.outcome.late_date
     else => none
   }
 }
