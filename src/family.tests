@@ -1,5 +1,5 @@
 import ./calendar { date }
-import ./reading { true_origin }
+import ./testing/model { true_origin }
 
 const anton = 0
 const ida = 1

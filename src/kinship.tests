@@ -1,4 +1,6 @@
-import ./reading { Answers, expect_reads, kin, true_tree, turns }
+import ./testing/playing { Answers, turns }
+import ./testing/reading { expect_reads }
+import ./testing/wording { kin, true_tree }
 
 test "at any question, the tree has everyone, with their age today or at their death" (
   seed: Int,

@@ -1,7 +1,9 @@
-import ./reading {
-  Answers, and_list, birthdays, by_sex, day_it_began, deed_of_kin, expect_reads, kin, late_words,
-  moral, paragraphs, results_by, said_of, seemed_to_work, sentence, town_after, true_origin,
-  true_tree, turns, years,
+import ./testing/model { birthdays, day_it_began, seemed_to_work, town_after, true_origin }
+import ./testing/playing { Answers, turns }
+import ./testing/reading { expect_reads, paragraphs }
+import ./testing/wording {
+  and_list, by_sex, deed_of_kin, kin, late_words, moral, results_by, said_of, sentence, true_tree,
+  years,
 }
 
 // Plays until the answers run out or the saga is over.

@@ -1,10 +1,14 @@
 import ./family { Source }
-import ./ways { Way }
-import ./reading {
-  Answers, Turn, and_list, birthdays, may_invite, not_speaking_to, by_sex, deed_of_kin,
-  expect_reads, kin, late_words, moral, results_by, said_of, seemed_to_work, sentence,
-  storyless_quarrel, storyless_quarrels, town_after, true_origin, turns, was_played, years,
+import ./testing/model {
+  birthdays, may_invite, not_speaking_to, seemed_to_work, storyless_quarrel, town_after,
+  true_origin, was_played,
 }
+import ./testing/playing { Answers, Turn, storyless_quarrels, turns }
+import ./testing/reading { expect_reads }
+import ./testing/wording {
+  and_list, by_sex, deed_of_kin, kin, late_words, moral, results_by, said_of, sentence, years,
+}
+import ./ways { Way }
 
 test "a life's legacy follows how its choices ended" (seed: Int, is_lucky: Bool) {
   var saga = Saga(seed)

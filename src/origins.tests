@@ -1,8 +1,8 @@
-import ./reading {
-  Answers, Turn, birthdays, day_it_began, deed_of_kin, expect_reads, moral, seemed_to_work,
-  sentence, turns, years,
-}
 import ./retelling
+import ./testing/model { birthdays, day_it_began, seemed_to_work }
+import ./testing/playing { Answers, Turn, turns }
+import ./testing/reading { expect_reads }
+import ./testing/wording { deed_of_kin, moral, sentence, years }
 
 fn explanation(saga: Saga) -> Text {
   var page = Page()

@@ -1,9 +1,8 @@
-import ./family { Event, Motive, Telling }
+import ./family { Event, Telling }
+import ./testing/model { birthdays, not_speaking_to, town_after, true_origin, was_played }
+import ./testing/playing { Answers, Turn, turns }
+import ./testing/wording { by_sex, kin }
 import ./ways { Way }
-import ./reading {
-  Answers, Turn, birthdays, by_sex, kin, not_speaking_to, town_after, true_origin, turns,
-  was_played,
-}
 
 // Plays to the end, giving the same answer to every question.
 fn played_out(seed: Int, answer: Int) -> Saga {

@@ -6,10 +6,9 @@ import time { Date }
 import ./calendar { in_words }
 import ./family { PersonId }
 import ./page { width }
-import ./reading {
-  Answers, Turn, birthdays, expect_reads, guest_could_come, may_invite, not_speaking_to, paragraphs,
-  storyless_quarrels, turns,
-}
+import ./testing/model { birthdays, guest_could_come, may_invite, not_speaking_to }
+import ./testing/playing { Answers, Turn, storyless_quarrels, turns }
+import ./testing/reading { expect_reads, paragraphs }
 
 // Returns what's printed at the start, and then after each answer and each `invite`.
 fn pages(seed: Int, answers: Answers) -> List<Page> {
