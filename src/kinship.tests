@@ -7,8 +7,7 @@ test "at any question, the tree has everyone, with their age today or at their d
   answers: Answers,
 ) {
   for turn in turns(seed, answers) {
-    prompt = turn.asked[turn.asked.size - 1]
-    expect_reads(turn.reply("family"), true_tree(turn.before) + [prompt])
+    expect_reads(turn.reply("family"), true_tree(turn.before) + [turn.prompt()])
   }
 }
 

@@ -1,9 +1,9 @@
 import ./testing/model { birthdays, day_it_began, seemed_to_work, town_after, true_origin }
-import ./testing/playing { Answers, turns }
+import ./testing/playing { Answers, last_of, turns }
 import ./testing/reading { expect_reads, paragraphs }
 import ./testing/wording {
-  and_list, by_sex, deed_of_kin, kin, late_words, moral, results_by, said_of, sentence, true_tree,
-  years,
+  actor_of, and_list, by_sex, deed_of_kin, kin, late_words, me, moral, results_by, said_of,
+  sentence, sentence_about, true_tree, years,
 }
 
 // Plays until the answers run out or the saga is over.
@@ -54,9 +54,7 @@ test "wherever the game ends, everyone's every trait is named beside the day it 
 ) {
   for turn in turns(seed, answers) {
     expect_every_trait(turn.before, turn.reply("quit"))
-    if turn.after.question is none {
-      expect_every_trait(turn.after, turn.reply("{turn.answer + 1}"))
-    }
+    if turn.after.question is none { expect_every_trait(turn.after, turn.reply(turn.typed())) }
   }
 }
 
@@ -64,8 +62,8 @@ test "making it up and the scene that waited for it can each begin a thread on o
   var numbers = [u8(0); 34]
   numbers[6] = 14
   answers = Answers { numbers, delays: [0, 0, 0], is_quarrelsome: true }
-  last = turns(23, answers).pop() else panic("a game has questions")
-  memoir = last.reply("{last.answer + 1}")
+  last = last_of(turns(23, answers))
+  memoir = last.reply(last.typed())
   expect_every_trait(last.after, memoir)
 
   dates = memoir.filter_map(
@@ -179,11 +177,6 @@ test "a narrator who was there for the flood, aged 2, doesn't say that she misse
 
 // The rest of this file works out from the record what a whole memoir has to say.
 
-fn true_result(saga: Saga, id: EventId, result: Str) -> Text {
-  actor = saga.family.people[saga.family.events[id].deed.actor]
-  sentence(said_of(actor.name, by_sex(actor, "her", "his"), result))
-}
-
 fn true_link(saga: Saga, lesson: Lesson) -> Text {
   child = saga.family.people[lesson.child]
   event = saga.family.events[lesson.event]
@@ -195,8 +188,8 @@ fn true_link(saga: Saga, lesson: Lesson) -> Text {
     :told => "told how, back in {event.date.year},"
   }
 
-  actor = saga.family.people[event.deed.actor]
-  seen = results_by(saga, lesson.event, lesson.date, actor.name, by_sex(actor, "her", "his"))
+  actor = actor_of(saga, lesson.event)
+  seen = results_by(saga, lesson.event, lesson.date, actor)
   verdict = if seemed_to_work(saga, lesson) { "seemed to work" } else { "hurt" }
   text =
     "On {in_words(lesson.date)} {name} was {birthdays(child.born, lesson.date)}, and was {how} "
@@ -208,7 +201,7 @@ fn true_link(saga: Saga, lesson: Lesson) -> Text {
 
   // The narrator can't know of a result that's still to come.
   expect day <= saga.family.today
-  later = true_result(saga, lesson.event, late_words(saga, lesson.event))
+  later = sentence_about(actor, late_words(saga, lesson.event))
   "{text} It looked different by {day.year}. {later} But the lesson had set."
 }
 
@@ -234,7 +227,8 @@ fn true_thread(saga: Saga, lesson: Lesson, step: Int = 0) -> List<Text> {
       [told, wordings[step]] + true_thread(saga, older, step + 1)
     }
     :defiance(older, price) => {
-      cost = "That choice cost {actor.name} {years(price)} of {by_sex(actor, "her", "his")} life, ~"
+      their = actor_of(saga, lesson.event).possessive
+      cost = "That choice cost {actor.name} {years(price)} of {their} life, ~"
       [told, cost] + true_thread(saga, older, step + 1)
     }
   }
@@ -312,7 +306,7 @@ fn true_chapter(saga: Saga, theme: Theme) -> List<Text> {
     heirs = true_heirs(saga, id)
     if heirs.is_empty() { continue }
     (kind, deed): (Text, Text) = if event.deed.actor == saga.heir() {
-      ("A thread of my own making", "I {said_of("I", "my", saga.tales[id].deed)}")
+      ("A thread of my own making", "I {said_of(me, saga.tales[id].deed)}")
     } else if saga.family.lessons.any(
       each => each.child == saga.heir() and day_it_began(saga, each) == id
     ) {
@@ -373,8 +367,8 @@ test "the closing memoir tells every generation of each thread as it happened, a
   seed: Int,
   answers: Answers,
 ) {
-  last = turns(seed, answers).pop() else panic("a game has questions")
-  expect_reads(last.reply("{last.answer + 1}"), true_memoir(last.after) + [the_end(seed)])
+  last = last_of(turns(seed, answers))
+  expect_reads(last.reply(last.typed()), true_memoir(last.after) + [the_end(seed)])
 }
 
 test "so does the memoir of a player who quits, at any question" (seed: Int, answers: Answers) {

@@ -6,7 +6,8 @@ import ./testing/model {
 import ./testing/playing { Answers, Turn, storyless_quarrels, turns }
 import ./testing/reading { expect_reads }
 import ./testing/wording {
-  and_list, by_sex, deed_of_kin, kin, late_words, moral, results_by, said_of, sentence, years,
+  actor_of, and_list, by_sex, deed_of_kin, kin, late_words, moral, results_by, said_of,
+  sentence_about, years, you,
 }
 import ./ways { Way }
 
@@ -138,13 +139,6 @@ test "a weekday, month or feast that a scene or its first result names agrees wi
   }
 }
 
-fn to_you(text: Str) -> Text { sentence(said_of("you", "your", text)) }
-
-fn result_of_kin(saga: Saga, id: EventId) -> Text {
-  actor = saga.family.people[saga.family.events[id].deed.actor]
-  sentence(said_of(actor.name, by_sex(actor, "her", "his"), saga.tales[id].results.first))
-}
-
 table strain_mentions(way: Way) -> Str {
   :thrift      => "spending it"
   :daring      => "adding it up"
@@ -161,7 +155,7 @@ fn what_the_choice_did(turn: Turn) -> List<Text> {
   id = before.family.events.size
   player = before.life().person
   paid = before.family.people[player].dies.year - after.family.people[player].dies.year
-  var texts: List<Text> = [to_you(after.tales[id].results.first)]
+  var texts: List<Text> = [sentence_about(you, after.tales[id].results.first)]
   if paid > 0 {
     strain = strain_mentions(after.family.events[id].deed.way)
     texts.push("You have overcome it, ~{strain}~. It has taken {years(paid)} off your life.")
@@ -179,7 +173,7 @@ fn what_the_answer_did(turn: Turn) -> List<Text> {
   match turn.question {
     :dilemma(_) => what_the_choice_did(turn)
     :story(_) => if after.family.tellings.get(before.family.tellings.size) is some(telling) {
-      ["You tell what came of it. {results_by(after, telling.event, telling.date, "you", "your")}"]
+      ["You tell what came of it. {results_by(after, telling.event, telling.date, you)}"]
     } else {
       ["You say that nothing ever happened to you, ~"]
     }
@@ -187,10 +181,10 @@ fn what_the_answer_did(turn: Turn) -> List<Text> {
       offer = offers.get(turn.answer) else return []
       :story(id) = offer else return what_the_choice_did(turn)
       guest = after.family.events[id].deed.actor
-      teller = after.family.people[guest]
-      deed = said_of(teller.name, by_sex(teller, "her", "his"), after.tales[id].deed)
+      deed = said_of(actor_of(after, id), after.tales[id].deed)
+      result = sentence_about(actor_of(after, id), after.tales[id].results.first)
       told = "Your {kin(after, after.life().person, guest)} ~ tells how "
-        + "{by_sex(teller, "she", "he")} {deed}. {result_of_kin(after, id)}"
+        + "{by_sex(after.family.people[guest], "she", "he")} {deed}. {result}"
       if not_speaking_to(before) == guest { what_the_choice_did(turn) + [told] } else { [told] }
     }
     :heir(_) if after.question is none => []
@@ -235,7 +229,8 @@ fn chronicle(saga: Saga, since: Date) -> List<(Date, Text)> {
 
   for id, event in saga.family.events {
     day = event.deed.outcome.late_date else continue
-    entries.push((day, "More came of {saga.tales[id].title}. {to_you(late_words(saga, id))}"))
+    late = sentence_about(you, late_words(saga, id))
+    entries.push((day, "More came of {saga.tales[id].title}. {late}"))
   }
 
   for id, event in saga.family.events {
@@ -243,8 +238,9 @@ fn chronicle(saga: Saga, since: Date) -> List<(Date, Text)> {
     origin = true_origin(saga.family.lessons, event.deed.actor, event.deed.way.theme)
       else panic("a sibling acts on a trait")
     deed = deed_of_kin(saga, saga.life().person, id)
+    result = sentence_about(actor_of(saga, id), saga.tales[id].results.first)
     tag = "[{origin.way.name}, from {saga.tales[origin.event].title}]"
-    entries.push((event.date, "Your {deed}. {result_of_kin(saga, id)} {tag}"))
+    entries.push((event.date, "Your {deed}. {result} {tag}"))
   }
 
   if saga.life().marriage is some(marriage) {
@@ -298,19 +294,13 @@ test "any story that can be told gives every result that has come, and none that
       telling = saga.family.tellings.get(turn.before.family.tellings.size) else continue
       tale = saga.tales[telling.event]
       deed = saga.family.events[telling.event].deed
-      teller = saga.family.people[deed.actor]
-      (name, possessive): (Text, Text) = if turn.question is :story(_) {
-        ("you", "your")
-      } else {
-        (teller.name, by_sex(teller, "her", "his"))
-      }
-
+      teller = if turn.question is :story(_) { you } else { actor_of(saga, telling.event) }
       told = turn.reply("{answer + 1}")
           .first_where(text => text.starts_with("You tell ") or text.contains(" and tells how "))
         else panic("the story is printed")
-      expect told.contains(sentence(said_of(name, possessive, tale.results.first)))
+      expect told.contains(sentence_about(teller, tale.results.first))
       if tale.results.late is some(late) and deed.outcome.late_date is some(day) {
-        expect told.contains(sentence(said_of(name, possessive, late))) == (day <= telling.date)
+        expect told.contains(sentence_about(teller, late)) == (day <= telling.date)
       }
     }
   }
@@ -321,7 +311,7 @@ fn true_offer(saga: Saga, answer: Int) -> Text {
   var tried = copy saga
   tried.answer(answer)
   lesson = tried.family.lessons[saga.family.lessons.size]
-  deed = to_you("<you> {saga.tales[lesson.event].deed}")
+  deed = sentence_about(you, "<you> {saga.tales[lesson.event].deed}")
   verdict = if seemed_to_work(saga, lesson) { "well" } else { "badly" }
   "{answer + 1}. {saga.family.events[lesson.event].date.year}: {deed}. "
     + "[It went {verdict}, and would teach {lesson.way.name}]"

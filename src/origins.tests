@@ -98,6 +98,6 @@ test "at any question, why gives all of the player's lessons and the day behind 
     }
 
     if true_reminder(turn) is some(text) { expected.insert(0, text) }
-    expect_reads(turn.reply("why"), expected + [turn.asked[turn.asked.size - 1]])
+    expect_reads(turn.reply("why"), expected + [turn.prompt()])
   }
 }

@@ -1,6 +1,6 @@
 import ./family { Event, Telling }
 import ./testing/model { birthdays, not_speaking_to, town_after, true_origin, was_played }
-import ./testing/playing { Answers, Turn, turns }
+import ./testing/playing { Answers, Turn, last_of, turns }
 import ./testing/wording { by_sex, kin }
 import ./ways { Way }
 
@@ -84,7 +84,7 @@ test "each habit or defiance is put down to the lesson that began the chooser's 
   seed: Int,
   answers: Answers,
 ) {
-  family = (turns(seed, answers).pop() else panic("a game has questions")).after.family
+  family = last_of(turns(seed, answers)).after.family
   for event in family.events {
     origin = event.motive.origin() else continue
     expect origin == true_origin(family.lessons, event.deed.actor, event.deed.way.theme)
@@ -196,9 +196,7 @@ test "nobody learns or pays more than that, with guests or without" (seed: Int, 
   var saga = Saga(seed)
   while saga.question is not none { saga.defy() }
   expect_payments_within_bounds(saga)
-  expect_payments_within_bounds(
-    (turns(seed, answers).pop() else panic("a game has questions")).after
-  )
+  expect_payments_within_bounds(last_of(turns(seed, answers)).after)
 }
 
 test "the result that's told is the one that the children judge" (seed: Int, answers: [Bool; 32]) {
@@ -405,7 +403,7 @@ test "each life plays its own five scenes, and keeps the words of the choices th
   answers: Answers,
 ) {
   played = turns(seed, answers)
-  saga = played[played.size - 1].after
+  saga = last_of(played).after
   for turn in played {
     :dilemma(Dilemma { scene, cast, .. }) = turn.question else continue
     tale = saga.tales[turn.before.family.events.size]
@@ -431,7 +429,7 @@ test "a sibling acts once on each trait, on its birthday, unwatched and for noth
   seed: Int,
   answers: Answers,
 ) {
-  saga = (turns(seed, answers).pop() else panic("a game has questions")).after
+  saga = last_of(turns(seed, answers)).after
   for sibling in saga.lives.flat_map(life => life.siblings) {
     born = saga.family.people[sibling].born
     var expected = List<(Date, Way, Motive)>()
@@ -453,7 +451,7 @@ test "a sibling's deed is of their period, has the result that's judged, and nev
   seed: Int,
   answers: Answers,
 ) {
-  saga = (turns(seed, answers).pop() else panic("a game has questions")).after
+  saga = last_of(turns(seed, answers)).after
   expect Set.of(saga.tales.map(tale => tale.deed)).size == saga.tales.size
   for id, event in saga.family.events {
     generation = saga.lives.find_where(life => life.siblings.has(event.deed.actor)) else continue

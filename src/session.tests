@@ -7,7 +7,7 @@ import ./calendar { in_words }
 import ./family { PersonId }
 import ./page { width }
 import ./testing/model { birthdays, guest_could_come, may_invite, not_speaking_to }
-import ./testing/playing { Answers, Turn, storyless_quarrels, turns }
+import ./testing/playing { Answers, Turn, last_of, storyless_quarrels, turns }
 import ./testing/reading { expect_reads, paragraphs }
 
 // Returns what's printed at the start, and then after each answer and each `invite`.
@@ -16,7 +16,7 @@ fn pages(seed: Int, answers: Answers) -> List<Page> {
   var printed: List<Page> = [session.open()]
   for turn in turns(seed, answers) {
     if turn.question is :invitation(_, _) { printed.push(session.reply("invite")) }
-    printed.push(session.reply("{turn.answer + 1}"))
+    printed.push(session.reply(turn.typed()))
   }
 
   expect session.is_over()
@@ -135,17 +135,15 @@ test "help gives the ages at which children learn, and then the same question" (
 
 test "a number that isn't on offer is refused, at any question" (seed: Int, answers: Answers) {
   for turn in turns(seed, answers) {
-    prompt = turn.asked[turn.asked.size - 1]
     for number in [0, turn.question.answer_count() + 1] {
-      expect turn.reply("{number}") == ["That isn't one of the choices.", prompt]
+      expect turn.reply("{number}") == ["That isn't one of the choices.", turn.prompt()]
     }
   }
 }
 
 fn expect_unchanged(take session: Session, turn: Turn) {
   expect session.saga.family == turn.before.family and session.saga.lives == turn.before.lives
-  answer = "{turn.answer + 1}"
-  expect paragraphs(session.reply(answer)) == turn.reply(answer)
+  expect paragraphs(session.reply(turn.typed())) == turn.reply(turn.typed())
 }
 
 test "where invite doesn't work, it says why and changes nothing" (seed: Int, answers: Answers) {
@@ -166,7 +164,7 @@ test "where invite doesn't work, it says why and changes nothing" (seed: Int, an
     }
 
     var session = copy turn.session
-    expect_reads(paragraphs(session.reply("invite")), [reason, turn.asked[turn.asked.size - 1]])
+    expect_reads(paragraphs(session.reply("invite")), [reason, turn.prompt()])
     expect_unchanged(session, turn)
   }
 }
@@ -197,7 +195,7 @@ test "a name that's refused gets its reason and the prompt, and changes nothing"
     var session = copy turn.session
     for id, person in turn.before.family.people {
       expected: List<Text> = if may_invite(turn.before) {
-        [true_refusal(turn.before, id) else continue, turn.asked[turn.asked.size - 1]]
+        [true_refusal(turn.before, id) else continue, turn.prompt()]
       } else {
         turn.reply("invite")
       }
@@ -303,7 +301,7 @@ fn lifespan(saga: Saga) -> Int {
 fn expect_can_make_up(turn: Turn) {
   sibling = not_speaking_to(turn.before) else return
   if not guest_could_come(turn.before) { return }
-  expect turn.asked[turn.asked.size - 1].contains(" invite, ")
+  expect turn.prompt().contains(" invite, ")
 
   name = turn.before.family.people[sibling].name
   for line in ["invite", "invite {name}"] {
@@ -349,14 +347,14 @@ test "in any life, a player who pays nothing gets what the rules say that years 
   answers: Answers,
 ) {
   played = turns(seed, answers)
-  last = played[played.size - 1]
+  last = last_of(played)
   record = last.after.family
   promise = last.reply("help")[1].cut_text("you may need those ").1 else panic("years have a use")
   for i, life in last.after.lives {
     if record.choices_of(life.person).any(id => record.events[id].motive.price() > 0) { continue }
     name = record.people[life.person].name
     if i == 3 and promise.contains("in the last life, to read the memoir") {
-      expect last.reply("{last.answer + 1}")
+      expect last.reply(last.typed())
         .any(text => text.contains(" {name}, who is ") and text.contains("has read these pages"))
     } else {
       expect promise.starts_with("to meet your grandchildren")
@@ -381,7 +379,7 @@ fn facts_of(seed: Int) -> Text {
     (dilemma.lucky, dilemma.hinted, dilemma.sibling, dilemma.absent)
   })
 
-  record = played[played.size - 1].after.family
+  record = last_of(played).after.family
 
   // A record prints its fields' names, and this one had another when the digest was taken.
   events = "{record.events}".replace("late_date:", "turns:")
@@ -407,7 +405,7 @@ fn what_has_to_stay(seed: Int) -> Text {
 
     for person in turn.after.family.people { texts.push(in_words(person.dies)) }
     if turn.question is :dilemma(_) { texts.push(turn.followed[0]) }
-    if turn.after.question is none { texts += turn.reply("{turn.answer + 1}") }
+    if turn.after.question is none { texts += turn.reply(turn.typed()) }
   }
 
   texts.join("\n")

@@ -27,6 +27,11 @@ pub data Turn {
   followed: List<Text>,  // What was printed next, up to another question or the memoir.
 }
 
+pub fn Turn.prompt(self) -> Text { @asked[@asked.size - 1] }
+
+// Returns the answer as the player typed it.
+pub fn Turn.typed(self) -> Text { "{@answer + 1}" }
+
 // Returns the reply that a player would get by typing this line instead of the answer.
 pub fn Turn.reply(self, line: Str) -> List<Text> {
   var session = copy @session
@@ -74,6 +79,8 @@ pub fn turns(seed: Int, answers: Answers) -> List<Turn> {
   expect session.is_over() and saga.question is none
   played
 }
+
+pub fn last_of(played: [Turn]) -> Turn { played.last() else panic("a game has questions") }
 
 fn first_scene(printed: [Text]) -> Int {
   printed.find_where(text => text.contains(" --- ") or text.contains("A MEMOIR BY"))

@@ -92,31 +92,42 @@ pub fn kin(saga: Saga, viewer: PersonId, id: PersonId) -> Text {
   panic("only the viewer's children, and their own and earlier generations, are named")
 }
 
-// Fills in a deed or a result, as it's said of someone.
-pub fn said_of(name: Str, possessive: Str, text: Str) -> Text {
-  text.replace("<you>", name).replace("<your>", possessive)
+// The words that fill <you> and <your> in a deed or a result.
+pub data Subject { name: Text, possessive: Text }
+
+pub const you = Subject { name: "you", possessive: "your" }
+pub const me = Subject { name: "I", possessive: "my" }
+
+// Returns the person who made a choice, as somebody else would speak of them.
+pub fn actor_of(saga: Saga, event: EventId) -> Subject {
+  actor = saga.family.people[saga.family.events[event].deed.actor]
+  Subject { name: actor.name, possessive: by_sex(actor, "her", "his") }
 }
+
+pub fn said_of(subject: Subject, text: Str) -> Text {
+  text.replace("<you>", subject.name).replace("<your>", subject.possessive)
+}
+
+pub fn sentence_about(subject: Subject, text: Str) -> Text { sentence(said_of(subject, text)) }
 
 pub fn late_words(saga: Saga, id: EventId) -> Text {
   saga.tales[id].results.late else panic("a late result has words")
 }
 
 // Returns all that had come of a choice by a day, as it's said of someone.
-pub fn results_by(saga: Saga, id: EventId, day: Date, name: Str, possessive: Str) -> Text {
+pub fn results_by(saga: Saga, id: EventId, day: Date, subject: Subject) -> Text {
   var texts: List<Text> = [saga.tales[id].results.first]
   if saga.family.events[id].deed.outcome.late_date is some(late) and not (day < late) {
     texts += ["It looked different by {late.year}.", late_words(saga, id)]
   }
 
-  texts.map(text => sentence(said_of(name, possessive, text))).join(" ")
+  texts.map(text => sentence_about(subject, text)).join(" ")
 }
 
 // Says who did what, as in "grandfather Josef took the barge".
 pub fn deed_of_kin(saga: Saga, viewer: PersonId, event: EventId) -> Text {
-  id = saga.family.events[event].deed.actor
-  actor = saga.family.people[id]
-  deed = said_of(actor.name, by_sex(actor, "her", "his"), saga.tales[event].deed)
-  "{kin(saga, viewer, id)} {deed}"
+  deed = said_of(actor_of(saga, event), saga.tales[event].deed)
+  "{kin(saga, viewer, saga.family.events[event].deed.actor)} {deed}"
 }
 
 // Returns the paragraphs of a family tree that's true today.
