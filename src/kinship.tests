@@ -1,4 +1,5 @@
-import ./testing/playing { Answers, turns }
+import ./testing/players { Answers }
+import ./testing/playing { turns }
 import ./testing/reading { expect_reads }
 import ./testing/wording { kin, true_tree }
 

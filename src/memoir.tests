@@ -1,5 +1,6 @@
 import ./testing/model { birthdays, day_it_began, seemed_to_work, town_after, true_origin }
-import ./testing/playing { Answers, last_of, turns }
+import ./testing/players { Answers }
+import ./testing/playing { last_of, turns }
 import ./testing/reading { expect_reads, paragraphs }
 import ./testing/wording {
   actor_of, and_list, by_sex, deed_of_kin, kin, late_words, me, moral, results_by, said_of,

@@ -3,7 +3,8 @@ import ./testing/model {
   birthdays, may_invite, not_speaking_to, seemed_to_work, storyless_quarrel, town_after,
   true_origin, was_played,
 }
-import ./testing/playing { Answers, Turn, storyless_quarrels, turns }
+import ./testing/players { Answers }
+import ./testing/playing { Turn, storyless_quarrels, turns }
 import ./testing/reading { expect_reads }
 import ./testing/wording {
   actor_of, and_list, by_sex, deed_of_kin, kin, late_words, moral, results_by, said_of,

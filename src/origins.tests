@@ -1,6 +1,7 @@
 import ./retelling
 import ./testing/model { birthdays, day_it_began, seemed_to_work }
-import ./testing/playing { Answers, Turn, turns }
+import ./testing/players { Answers }
+import ./testing/playing { Turn, turns }
 import ./testing/reading { expect_reads }
 import ./testing/wording { deed_of_kin, moral, sentence, years }
 

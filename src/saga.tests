@@ -1,6 +1,7 @@
 import ./family { Event, Telling }
 import ./testing/model { birthdays, not_speaking_to, town_after, true_origin, was_played }
-import ./testing/playing { Answers, Turn, last_of, turns }
+import ./testing/players { Answers }
+import ./testing/playing { Turn, last_of, turns }
 import ./testing/wording { by_sex, kin }
 import ./ways { Way }
 

@@ -7,7 +7,8 @@ import ./calendar { in_words }
 import ./family { PersonId }
 import ./page { width }
 import ./testing/model { birthdays, guest_could_come, may_invite, not_speaking_to }
-import ./testing/playing { Answers, Turn, last_of, storyless_quarrels, turns }
+import ./testing/players { Answers }
+import ./testing/playing { Turn, last_of, storyless_quarrels, turns }
 import ./testing/reading { expect_reads, paragraphs }
 
 // Returns what's printed at the start, and then after each answer and each `invite`.

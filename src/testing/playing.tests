@@ -1,20 +1,9 @@
 // Plays whole games for the tests, and keeps each question as it was printed and recorded.
 import ../saga { Question, Saga }
 import ../session { Session }
-import ./model { may_invite, not_speaking_to, storyless_quarrel }
+import ./model { storyless_quarrel }
+import ./players { Answers }
 import ./reading { paragraphs }
-
-pub data Answers {
-  // There are enough of these for a whole game. Each is taken modulo the number of choices.
-  numbers: [u8; 34],
-  // How many chances to invite are passed up in each life after the founder's, before `invite` is
-  // typed. Each is taken modulo 7, and a life has six chances at most, so 6 means never.
-  delays: [u8; 3] = [6, 6, 6],
-  // Making it up seldom comes by chance. This player makes the unlucky choice in each quarrel with
-  // a sibling, and counts chances to invite only once that has estranged them. If that sibling has
-  // no story, they take the answer that makes it up.
-  is_quarrelsome: Bool = false,
-}
 
 // One question of a game and its answer, both as they were printed and as they were recorded.
 pub data Turn {
@@ -38,40 +27,29 @@ pub fn Turn.reply(self, line: Str) -> List<Text> {
   paragraphs(session.reply(line))
 }
 
-// Plays a game by typing into a Session, and plays the same answers in a Saga beside it.
-pub fn turns(seed: Int, answers: Answers) -> List<Turn> {
+// Plays a generated game.
+pub fn turns(seed: Int, answers: Answers) -> List<Turn> { play_through(seed, answers.lines(seed)) }
+
+// Plays a whole game by typing into a Session, and plays the same answers in a Saga beside it.
+// Each line is an answer or `invite`.
+fn play_through(seed: Int, lines: [Text]) -> List<Turn> {
   var session = Session(seed), saga = Saga(seed), played = List<Turn>()
   var printed = paragraphs(session.open())
-  var chances = [0; 3]
-  for drawn in answers.numbers {
-    if may_invite(saga) and (not answers.is_quarrelsome or not_speaking_to(saga) is not none) {
-      life = saga.lives.size - 2
-      if chances[life] == Int(answers.delays[life]) % 7 {
-        expect saga.invite() is none
-        printed = paragraphs(session.reply("invite"))
-      }
-
-      chances[life] += 1
+  for line in lines {
+    if line == "invite" {
+      expect saga.invite() is none
+      printed = paragraphs(session.reply(line))
+      continue
     }
 
-    question = copy saga.question else break
+    question = copy saga.question else panic("the game has a question for every answer")
     waiting = copy session
     before = copy saga
     asked = copy printed[first_scene(printed)..]
-    answer = if answers.is_quarrelsome
-        and question is :dilemma(dilemma)
-        and dilemma.scene.can_estrange {
-      1 - dilemma.lucky
-    } else if answers.is_quarrelsome
-        and question is :invitation(offers, _)
-        and storyless_quarrel(saga) is not none {
-      offers.size - 1
-    } else {
-      Int(drawn) % question.answer_count()
-    }
+    answer = (line.to_int() else panic("an answer is a number")) - 1
 
     saga.answer(answer)
-    printed = paragraphs(session.reply("{answer + 1}"))
+    printed = paragraphs(session.reply(line))
     followed = copy printed[..first_scene(printed)]
     played.push(Turn { session: waiting, before, question, asked, answer, after: saga, followed })
   }
