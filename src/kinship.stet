@@ -58,21 +58,6 @@ fn with_dates(saga: Saga, person: Person) -> Text {
   }
 }
 
-test "each relative has the right title" {
-  var saga = Saga(3)
-  while saga.question is not none { saga.answer(0) }
-  (founder, brother, wife, son) = (0, 1, 2, 3)
-  expect relative(saga, 1, founder) == "father Josef"
-  expect relative(saga, 2, founder) == "grandfather Josef"
-  expect relative(saga, 4, founder) == "great-great-grandfather Josef"
-  expect relative(saga, 0, brother) == "brother Gustav"
-  expect relative(saga, 1, brother) == "uncle Gustav"
-  expect relative(saga, 3, brother) == "great-great-uncle Gustav"
-  expect relative(saga, 0, son) == "son Otto"
-  expect relative(saga, 0, wife) == "wife Hedda"
-  expect relative(saga, 3, wife) == "great-grandmother Hedda"
-}
-
 test "the tree has no death or birth that's still to come" {
   var page = Page()
   write_tree(edit page, Saga(3))

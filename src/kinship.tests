@@ -1,5 +1,5 @@
 import ./testing/players { Answers }
-import ./testing/playing { turns }
+import ./testing/playing { saga_after, turns }
 import ./testing/reading { expect_reads }
 import ./testing/wording { kin, true_tree }
 
@@ -20,4 +20,18 @@ test "every title agrees with who is whose parent" (seed: Int, answers: Answers)
       expect relative(saga, saga.generation(), id) == kin(saga, saga.heir(), id)
     }
   }
+}
+
+test "each relative has the right title" {
+  saga = saga_after(3, "1".repeat(31))
+  (founder, brother, wife, son) = (0, 1, 2, 3)
+  expect relative(saga, 1, founder) == "father Josef"
+  expect relative(saga, 2, founder) == "grandfather Josef"
+  expect relative(saga, 4, founder) == "great-great-grandfather Josef"
+  expect relative(saga, 0, brother) == "brother Gustav"
+  expect relative(saga, 1, brother) == "uncle Gustav"
+  expect relative(saga, 3, brother) == "great-great-uncle Gustav"
+  expect relative(saga, 0, son) == "son Otto"
+  expect relative(saga, 0, wife) == "wife Hedda"
+  expect relative(saga, 3, wife) == "great-grandmother Hedda"
 }

@@ -1,6 +1,6 @@
 import ./testing/model { birthdays, day_it_began, seemed_to_work, town_after, true_origin }
 import ./testing/players { Answers }
-import ./testing/playing { last_of, turns }
+import ./testing/playing { fixed_turns, last_of, saga_after, turns }
 import ./testing/reading { expect_reads, paragraphs }
 import ./testing/wording {
   actor_of, and_list, by_sex, deed_of_kin, kin, late_words, me, moral, results_by, said_of,
@@ -60,10 +60,7 @@ test "wherever the game ends, everyone's every trait is named beside the day it 
 }
 
 test "making it up and the scene that waited for it can each begin a thread on one day" {
-  var numbers = [u8(0); 34]
-  numbers[6] = 14
-  answers = Answers { numbers, delays: [0, 0, 0], is_quarrelsome: true }
-  last = last_of(turns(23, answers))
+  last = last_of(fixed_turns(23, "111111312, invite, 11111111111111111111111"))
   memoir = last.reply(last.typed())
   expect_every_trait(last.after, memoir)
 
@@ -136,7 +133,7 @@ test "the memoir tells no deed or result that wasn't played" (seed: Int, answers
 }
 
 test "a saga can end at any question, and has a memoir once something has been handed down" {
-  saga = played(7, List.filled(each(0..32), u8(1)))
+  saga = saga_after(7, "2".repeat(each(0..32)))
   var page = Page()
   write(edit page, saga)
   expect page.lines.is_empty() == (saga.lives.size == 1 and saga.family.lessons.is_empty())
@@ -150,7 +147,7 @@ fn memoir_of(saga: Saga) -> Text {
 }
 
 test "a player who quits with children in the house finds their traits in the memoir" {
-  memoir = memoir_of(played(9, [1, 0, 0, 0, 1, 0, 2, 1, 0, 0, 0, 3, 0, 1]))
+  memoir = memoir_of(saga_after(9, "21112132111412"))
   expect memoir.contains(
     "20 February 1922, when I sent the stitching machine back in its crate. "
       + "From that day came the thrift of my son Leo."
@@ -161,18 +158,18 @@ test "a player who quits with children in the house finds their traits in the me
 }
 
 test "so does the founder" {
-  memoir = memoir_of(played(39, [0, 1, 0, 1, 0, 1]))
+  memoir = memoir_of(saga_after(39, "121212"))
   expect memoir.contains("A MEMOIR BY") and memoir.contains("my son Albert")
 }
 
 test "a narrator doesn't disown a thread that's behind two of the five years of their pride" {
-  saga = played(13, List.filled(14, u8(0)) + [2])
+  saga = saga_after(13, "111111111111113")
   about_watch = chapter(saga, :quarrels).filter(text => text.contains(", on 26 September 1892,"))
   expect about_watch is [text] and not text.contains("isn't mine")
 }
 
 test "a narrator who was there for the flood, aged 2, doesn't say that she missed it" {
-  saga = played(167, [0, 1, 1, 1, 1, 0, 2])
+  saga = saga_after(167, "1222213")
   expect not chapter(saga, :home).join(" ").contains("I missed it")
 }
 

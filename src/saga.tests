@@ -1,7 +1,7 @@
 import ./family { Event, Telling }
 import ./testing/model { birthdays, not_speaking_to, town_after, true_origin, was_played }
 import ./testing/players { Answers }
-import ./testing/playing { Turn, last_of, turns }
+import ./testing/playing { Turn, last_of, saga_after, turns }
 import ./testing/wording { by_sex, kin }
 import ./ways { Way }
 
@@ -576,12 +576,8 @@ test "a visit changes no luck, not even that of a sibling in a later life" (seed
 }
 
 test "Edith's visit teaches peacemaking at depths 2, 3 and 3, and then money at 1, 2 and 2" {
-  var saga = Saga(17)
-  for answer in [0, 0, 0, 0, 0, 0, 0, 1, 1, 1] { saga.answer(answer) }
-  known = saga.family.lessons.size
-  expect saga.invite() is none
-  saga.answer(2)
-  learned = saga.family.lessons[known..]
+  known = saga_after(17, "1111111222").family.lessons.size
+  learned = saga_after(17, "1111111222, invite, 3").family.lessons[known..]
   expect learned.map(lesson => Int(lesson.depth)) == [2, 3, 3, 1, 2, 2]
   expect learned[..3].all(lesson => lesson.way == :peacemaking)
   expect learned[3..].all(lesson => lesson.way.theme == :money)
@@ -590,8 +586,7 @@ test "Edith's visit teaches peacemaking at depths 2, 3 and 3, and then money at 
 test "making it up with Ida or Otto, who have no story, teaches peacemaking and nothing else" {
   (seed, answers, name, depths): (Int, Text, Text, List<Int>) =
     each((167, "112221122", "Ida", [3, 3, 2]), (22, "111216121121", "Otto", [2, 2, 3]))
-  var saga = Saga(seed)
-  for digit in answers.bytes { saga.answer(Int(digit - '1')) }
+  var saga = saga_after(seed, answers)
   known = saga.family.lessons.size
   expect saga.invite_by_name(name) is none
   if saga.question is some(:invitation(_, _)) { saga.answer(0) }

@@ -7,7 +7,7 @@ import ./calendar { in_words }
 import ./family { PersonId }
 import ./page { width }
 import ./testing/model { birthdays, guest_could_come, may_invite, not_speaking_to }
-import ./testing/players { Answers }
+import ./testing/players { Answers, always_typing }
 import ./testing/playing { Turn, last_of, storyless_quarrels, turns }
 import ./testing/reading { expect_reads, paragraphs }
 
@@ -273,7 +273,7 @@ test "a name does what its latest story's number would, and charges no price uns
 }
 
 test "so it does in quarrelsome games, where making it up sometimes has a price" {
-  answers = Answers { numbers: [1; 34], is_quarrelsome: true }
+  answers = Answers { ..always_typing(2), is_quarrelsome: true }
   expect List.filled_by(20, seed => expect_all_as_from_list(turns(seed, answers))).sum() > 0
 }
 

@@ -12,6 +12,9 @@ pub data Answers {
   is_quarrelsome: Bool = false,
 }
 
+// Returns the player who types this number at every question, and never `invite`.
+pub fn always_typing(number: Int) -> Answers { Answers { numbers: [u8(number - 1); 34] } }
+
 // Returns the lines that this player types in a whole game.
 pub fn Answers.lines(self, seed: Int) -> List<Text> {
   var saga = Saga(seed), lines = List<Text>(), chances = [0; 3], answered = 0

@@ -27,6 +27,42 @@ pub fn Turn.reply(self, line: Str) -> List<Text> {
   paragraphs(session.reply(line))
 }
 
+// Returns the lines of a fixed game, which is written as a player would type it. For example,
+// "112, invite Ida, 2" is the lines 1, 1, 2, `invite Ida` and 2.
+pub fn lines_of(game: Str) -> List<Text> {
+  var lines = List<Text>()
+  for piece in game.split_text(", ") {
+    if piece.bytes.all(c => c.is_digit()) {
+      lines += piece.char_list().map(digit => "{digit}")
+    } else {
+      lines.push(piece)
+    }
+  }
+
+  lines
+}
+
+expect lines_of("112, invite Ida, 2") == ["1", "1", "2", "invite Ida", "2"]
+expect lines_of("").is_empty()
+
+// Returns a fixed game as it stands after these lines, each of which is an answer or `invite`. Any
+// that come after its end are ignored.
+pub fn saga_after(seed: Int, game: Str) -> Saga {
+  var saga = Saga(seed)
+  for line in lines_of(game) {
+    if saga.question is none { break }
+    if line == "invite" { expect saga.invite() is none } else { saga.answer(answer_in(line)) }
+  }
+
+  saga
+}
+
+// A player counts from 1, and a Saga from 0.
+fn answer_in(line: Str) -> Int { (line.to_int() else panic("an answer is a number")) - 1 }
+
+// Plays a fixed game to its end.
+pub fn fixed_turns(seed: Int, game: Str) -> List<Turn> { play_through(seed, lines_of(game)) }
+
 // Plays a generated game.
 pub fn turns(seed: Int, answers: Answers) -> List<Turn> { play_through(seed, answers.lines(seed)) }
 
@@ -46,7 +82,7 @@ fn play_through(seed: Int, lines: [Text]) -> List<Turn> {
     waiting = copy session
     before = copy saga
     asked = copy printed[first_scene(printed)..]
-    answer = (line.to_int() else panic("an answer is a number")) - 1
+    answer = answer_in(line)
 
     saga.answer(answer)
     printed = paragraphs(session.reply(line))
@@ -65,19 +101,29 @@ fn first_scene(printed: [Text]) -> Int {
     else panic("every page leads to a question or the memoir")
 }
 
-// Returns the turns of some games in which the player falls out with a brother or sister who has
-// made no choice, which is too rare to come by chance. In family 8606, nobody has a story.
-// Each is played without `invite`, and again with it at the first chance after that quarrel.
+// In these games the player falls out with a brother or sister who has made no choice, which is too
+// rare to come by chance. Each is played without `invite`, and again with it at the first chance
+// after that quarrel. In family 8606, nobody has a story.
+const storyless_games: List<(Int, Text, Text)> = [
+  (36, "2222222221222222222222222222222", "22222222212222222222222222, invite, 522222"),
+  (60, "2222222222222222222222222222222", "222222222222, invite, 4222222222222222222"),
+  (167, "2222222222222222222222222222222", "222222222, invite, 4222222222222222222222"),
+  (925, "2222222222222222222222222222222", "2222222222222222222222222, invite, 4222222"),
+  (2320, "2222222221222222222222222222222", "2222222221222222222222222222, invite, 4222"),
+  (8606, "1111111112111111111111112111111", "1111111112, invite, 1111111111111112111111"),
+  (8606, "222224122224241212242412222241", "2222241222, invite, 124241212242412222241"),
+]
+
+// Returns the turns of all those games.
 pub fn storyless_quarrels() -> List<Turn> {
   var played = List<Turn>()
-  for (seed, number) in [(36, 1), (60, 1), (167, 1), (925, 1), (2320, 1), (8606, 0), (8606, 3)] {
-    var answers = Answers { numbers: [u8(number); 34], is_quarrelsome: true }
-    unmended = turns(seed, answers)
-    quarrel = unmended.first_where(turn => storyless_quarrel(turn.before) is not none)
-      else panic("this game has such a quarrel")
-    answers.delays[quarrel.before.lives.size - 2] = 0
-    mended = turns(seed, answers)
-    expect mended.any(turn => turn.question is :invitation(_, _))
+  for (seed, without_visit, with_visit) in storyless_games {
+    unmended = fixed_turns(seed, without_visit)
+    mended = fixed_turns(seed, with_visit)
+    expect unmended.any(turn => storyless_quarrel(turn.before) is not none)
+    expect mended.any(
+      turn => turn.question is :invitation(_, _) and storyless_quarrel(turn.before) is not none
+    )
     played += unmended + mended
   }
 
