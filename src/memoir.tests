@@ -7,17 +7,6 @@ import ./testing/wording {
   sentence, sentence_about, true_tree, years,
 }
 
-// Plays until the answers run out or the saga is over.
-fn played(seed: Int, answers: [u8]) -> Saga {
-  var saga = Saga(seed)
-  for answer in answers {
-    count = saga.question?.answer_count() else break
-    saga.answer(Int(answer) % count)
-  }
-
-  saga
-}
-
 // Returns the paragraphs of one chapter, each on one line.
 fn chapter(saga: Saga, theme: Theme) -> List<Text> {
   var page = Page()
@@ -114,21 +103,6 @@ test "wherever the game ends, the narrator denies nothing that they saw or learn
 ) {
   for turn in turns(seed, answers) {
     for theme in Theme.all { expect_no_false_denial(turn.after, theme) }
-  }
-}
-
-test "the memoir tells no deed or result that wasn't played" (seed: Int, answers: [u8; 40]) {
-  saga = played(seed, answers)
-  for theme in Theme.all {
-    for paragraph in chapter(saga, theme).filter(text => text.contains("drew the moral")) {
-      expect saga.family.lessons.any(lesson => {
-        voice = third_person(saga, lesson.event)
-        (first, late) = saga.results_on(lesson.event, lesson.date)
-        paragraph.starts_with("On {in_words(lesson.date)} ")
-          and paragraph.contains(voice.fill(saga.tales[lesson.event].deed))
-          and paragraph.contains(voice.sentence(late?.text else first))
-      })
-    }
   }
 }
 
@@ -359,18 +333,22 @@ fn true_memoir(saga: Saga) -> List<Text> {
   texts + [cost]
 }
 
-fn the_end(seed: Int) -> Text { "THE END. ~ --seed {seed}." }
+fn expect_true_memoir(printed: [Text], saga: Saga, seed: Int) {
+  expected = true_memoir(saga) + ["THE END. ~ --seed {seed}."]
+  expect_reads(printed, expected)
+
+  // No lesson is told where a pattern's ~ would let it pass unchecked.
+  expect printed.join(" ").count("drew the moral") == expected.join(" ").count("drew the moral")
+}
 
 test "the closing memoir tells every generation of each thread as it happened, and nothing else" (
   seed: Int,
   answers: Answers,
 ) {
   last = last_of(turns(seed, answers))
-  expect_reads(last.reply(last.typed()), true_memoir(last.after) + [the_end(seed)])
+  expect_true_memoir(last.reply(last.typed()), last.after, seed)
 }
 
 test "so does the memoir of a player who quits, at any question" (seed: Int, answers: Answers) {
-  for turn in turns(seed, answers) {
-    expect_reads(turn.reply("quit"), true_memoir(turn.before) + [the_end(seed)])
-  }
+  for turn in turns(seed, answers) { expect_true_memoir(turn.reply("quit"), turn.before, seed) }
 }

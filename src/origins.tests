@@ -1,4 +1,3 @@
-import ./retelling
 import ./testing/model { birthdays, day_it_began, seemed_to_work }
 import ./testing/players { Answers }
 import ./testing/playing { Turn, turns }
@@ -12,26 +11,6 @@ fn explanation(saga: Saga) -> Text {
 }
 
 expect explanation(Saga(1)) == "Nothing from your childhood has a hold on you."
-
-test "whenever a choice has a price, the player can find out where it came from" (seed: Int) {
-  var saga = Saga(seed)
-  while saga.question is some(question) {
-    if question is :dilemma(dilemma) {
-      for choice in dilemma.scene.choices {
-        :defiance(origin, years) =
-          saga.family.motive_for(saga.life().person, choice.way) else continue
-        text = explanation(saga)
-        expect text.contains("{choice.way.name} would cost {years} year")
-        expect text.contains("On {in_words(origin.date)}, at ")
-        expect text.contains(
-          retelling.third_person(saga, origin.event).fill(saga.tales[origin.event].deed)
-        )
-      }
-    }
-
-    saga.answer(0)
-  }
-}
 
 fn true_standing(saga: Saga, theme: Theme) -> Text {
   player = saga.life().person
@@ -99,6 +78,16 @@ test "at any question, why gives all of the player's lessons and the day behind 
     }
 
     if true_reminder(turn) is some(text) { expected.insert(0, text) }
-    expect_reads(turn.reply("why"), expected + [turn.prompt()])
+    printed = turn.reply("why")
+    expect_reads(printed, expected + [turn.prompt()])
+
+    // Any price is there too, with the lesson that it's put down to.
+    for way in ways.Way.all {
+      :defiance(origin, price) = saga.family.motive_for(saga.life().person, way) else continue
+      expect printed.any(
+        text => text.contains("{way.name} would cost {years(price)}.")
+          and text.contains(true_recollection(saga, origin))
+      )
+    }
   }
 }
