@@ -350,15 +350,17 @@ test "in any life, a player who pays nothing gets what the rules say that years 
   played = turns(seed, answers)
   last = last_of(played)
   record = last.after.family
-  promise = last.reply("help")[1].cut_text("you may need those ").1 else panic("years have a use")
+  expect last.reply("help")[1].ends_with(
+    "you may need those to meet your grandchildren or, in the last life, to read the memoir."
+  )
+
   for i, life in last.after.lives {
     if record.choices_of(life.person).any(id => record.events[id].motive.price() > 0) { continue }
     name = record.people[life.person].name
-    if i == 3 and promise.contains("in the last life, to read the memoir") {
+    if i == 3 {
       expect last.reply(last.typed())
         .any(text => text.contains(" {name}, who is ") and text.contains("has read these pages"))
     } else {
-      expect promise.starts_with("to meet your grandchildren")
       expect played.any(turn => turn.asked.any(text => text.contains("you are {name} again")))
     }
   }
