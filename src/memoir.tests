@@ -131,7 +131,7 @@ test "a player who quits with children in the house finds their traits in the me
   expect memoir.contains("the thrift of my daughter Greta and my son Dennis")
 }
 
-test "so does the founder" {
+test "a founder who quits finds the children's traits in the memoir" {
   memoir = memoir_of(saga_after(39, "121212"))
   expect memoir.contains("A MEMOIR BY") and memoir.contains("my son Albert")
 }
@@ -349,6 +349,9 @@ test "the closing memoir tells every generation of each thread as it happened, a
   expect_true_memoir(last.reply(last.typed()), last.after, seed)
 }
 
-test "so does the memoir of a player who quits, at any question" (seed: Int, answers: Answers) {
+test "on quitting at any question, the memoir tells each thread so far, and nothing else" (
+  seed: Int,
+  answers: Answers,
+) {
   for turn in turns(seed, answers) { expect_true_memoir(turn.reply("quit"), turn.before, seed) }
 }

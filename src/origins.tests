@@ -3,6 +3,7 @@ import ./testing/players { Answers }
 import ./testing/playing { Turn, turns }
 import ./testing/reading { expect_reads }
 import ./testing/wording { deed_of_kin, moral, sentence, years }
+import ./ways { Way }
 
 fn explanation(saga: Saga) -> Text {
   var page = Page()
@@ -82,7 +83,7 @@ test "at any question, why gives all of the player's lessons and the day behind 
     expect_reads(printed, expected + [turn.prompt()])
 
     // Any price is there too, with the lesson that it's put down to.
-    for way in ways.Way.all {
+    for way in Way.all {
       :defiance(origin, price) = saga.family.motive_for(saga.life().person, way) else continue
       expect printed.any(
         text => text.contains("{way.name} would cost {years(price)}.")

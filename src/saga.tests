@@ -193,7 +193,10 @@ fn expect_payments_within_bounds(saga: Saga) {
   }
 }
 
-test "nobody learns or pays more than that, with guests or without" (seed: Int, answers: Answers) {
+test "nobody learns or pays more than the timetable allows, with guests or without" (
+  seed: Int,
+  answers: Answers,
+) {
   var saga = Saga(seed)
   while saga.question is not none { saga.defy() }
   expect_payments_within_bounds(saga)

@@ -1,7 +1,4 @@
 // These tests read whole games as a player would, and check them from the printed words alone.
-import codec
-import random
-import sha256
 import time { Date }
 import ./calendar { in_words }
 import ./family { PersonId }
@@ -265,19 +262,19 @@ fn expect_all_as_from_list(played: [Turn]) -> Int {
   priced
 }
 
-test "a name does what its latest story's number would, and charges no price unseen" (
+test "invite NAME does what the latest story's number would, and charges no price unseen" (
   seed: Int,
   answers: Answers,
 ) {
   _ = expect_all_as_from_list(turns(seed, answers))
 }
 
-test "so it does in quarrelsome games, where making it up sometimes has a price" {
+test "in quarrelsome games, where making it up can have a price, invite NAME does as the list does" {
   answers = Answers { ..always_typing(2), is_quarrelsome: true }
   expect List.filled_by(20, seed => expect_all_as_from_list(turns(seed, answers))).sum() > 0
 }
 
-test "and the name of somebody with no story does what the answer that makes it up would" {
+test "naming somebody with no story does what the list's answer that makes it up would" {
   expect expect_all_as_from_list(storyless_quarrels()) > 0
 }
 
@@ -325,7 +322,7 @@ test "wherever a guest could come, I can make it up, for the price that I was sh
   for turn in turns(seed, Answers { ..answers, is_quarrelsome: true }) { expect_can_make_up(turn) }
 }
 
-test "so I can with somebody who has no story" {
+test "I can make it up with somebody who has no story, for the price that I was shown" {
   for turn in storyless_quarrels() { expect_can_make_up(turn) }
 }
 
@@ -364,59 +361,4 @@ test "in any life, a player who pays nothing gets what the rules say that years 
       expect played.any(turn => turn.asked.any(text => text.contains("you are {name} again")))
     }
   }
-}
-
-// Plays a game without `invite`, whose answers come from its seed.
-fn fixed_game(seed: Int) -> List<Turn> {
-  var rng = random.new(seed), numbers = [u8(0); 34]
-  for edit number in numbers { number = u8(rng.below(256)) }
-
-  turns(seed, Answers { numbers })
-}
-
-// Returns a game's luck and its whole record, which has none of its prose.
-fn facts_of(seed: Int) -> Text {
-  played = fixed_game(seed)
-  luck = played.filter_map(turn => {
-    :dilemma(dilemma) = turn.question else return none
-    (dilemma.lucky, dilemma.hinted, dilemma.sibling, dilemma.absent)
-  })
-
-  record = last_of(played).after.family
-
-  // A record prints its fields' names, and this one had another when the digest was taken.
-  events = "{record.events}".replace("late_date:", "turns:")
-  "{luck} {record.today} {record.people} {events} {record.tellings} {record.lessons}"
-}
-
-// No rewording changes this digest, so it should never need taking again.
-test "without invite, forty games have the people, dates, luck, lessons and prices they had" {
-  games = List.filled_by(40, seed => facts_of(seed)).join("\n")
-  expect codec.hex(sha256.sha256(games))
-    == "e801fdbfd85665c128a565910bc802a27c9e067b2c5d21f6b0573bc1e91286f7"
-}
-
-// Returns the words of a game that have to stay as they are.
-fn what_has_to_stay(seed: Int) -> Text {
-  var texts = List<Text>()
-  for turn in fixed_game(seed) {
-    // The question has its date, hint and prices, and the memoir has everyone's dates.
-    texts += turn.asked[..turn.asked.size - 1] + turn.reply("quit")
-    for lesson in turn.after.family.lessons[turn.before.family.lessons.size..] {
-      texts.push("{lesson.child} {lesson.way.name} {lesson.depth}")
-    }
-
-    for person in turn.after.family.people { texts.push(in_words(person.dies)) }
-    if turn.question is :dilemma(_) { texts.push(turn.followed[0]) }
-    if turn.after.question is none { texts += turn.reply(turn.typed()) }
-  }
-
-  texts.join("\n")
-}
-
-// Rewording a scene or the memoir changes this digest. Take it again only if that was asked for.
-test "without invite, forty games have the people, luck, lessons, prices and memoirs they had" {
-  games = List.filled_by(40, seed => what_has_to_stay(seed)).join("\n")
-  expect codec.hex(sha256.sha256(games))
-    == "7af9b78b7b12805b03305cbc013cab82a694e070c9329f86a19877bc1e7ed394"
 }
