@@ -6,7 +6,7 @@ import ./page { width }
 import ./testing/model { birthdays, guest_could_come, may_invite, not_speaking_to }
 import ./testing/players { Answers, always_typing }
 import ./testing/playing { Turn, last_of, storyless_quarrels, turns }
-import ./testing/reading { expect_reads, paragraphs }
+import ./testing/reading { expect_reads, lifespan_shown, numbered_answers, paragraphs }
 
 // Returns what's printed at the start, and then after each answer and each `invite`.
 fn pages(seed: Int, answers: Answers) -> List<Page> {
@@ -88,17 +88,14 @@ test "a choice costs exactly the years that were shown beside it" (seed: Int, an
   var page = session.open()
   for turn in turns(seed, answers) {
     if turn.question is :invitation(_, _) { page = session.reply("invite") }
-    number = turn.answer + 1
     player = session.saga.life().person
     person = session.saga.family.people[player]
     before = person.age(person.dies)
 
-    option = page.lines.join("\n").cut_text("\n  {number}. ").1 else panic("the choice is offered")
-    offer = option.cut_text("\n  {number + 1}. ").0.cut_text("you'd live to ").1
-    page = session.reply("{number}")
+    shown = lifespan_shown(numbered_answers(page.lines)[turn.answer])
+    page = session.reply(turn.typed())
     after = session.saga.family.people[player]
-    expect after.age(after.dies)
-      == if offer is some(text) { text.cut(',').0.to_int() } else { before }
+    expect after.age(after.dies) == (shown else before)
   }
 }
 
@@ -208,21 +205,17 @@ test "a name that's refused gets its reason and the prompt, and changes nothing"
 // Invites a brother or sister both by name and from the list. Returns whether it had a price.
 fn expect_as_from_list(turn: Turn, name: Str) -> Bool {
   var listed = copy turn.session, named = copy turn.session
-  list = paragraphs(listed.reply("invite")).join(" ")
+  offers = numbered_answers(listed.reply("invite").lines)
 
-  // The list is oldest first, and a story's number and year come before its teller.
-  words = list.words().list()
-  var number = 0, wording = "~ Your ~ {name}"
-  for i in 2..words.size {
-    if words[i..] is ["Your", _, teller, ..] and teller == name {
-      number = words[i - 2].trim_chars(".").to_int() else panic("a story has a number")
-    } else if words[i..] is ["Make", "it", "up", "with", guest, ..] and guest == "{name}," {
-      number = words[i - 1].trim_chars(".").to_int() else panic("an answer has a number")
-      wording = "Make it up with {name},"
-    }
-  }
+  // The list is oldest first, and a story's year comes before its teller.
+  making_up = "Make it up with {name},"
+  at = offers.find_last_where(
+    offer => offer.starts_with(making_up)
+      or (offer.words().list() is [_, "Your", _, teller, ..] and teller == name)
+  ) else panic("the list has an answer that brings them")
+  wording: Text = if offers[at].starts_with(making_up) { making_up } else { "~ Your ~ {name}" }
 
-  expected = listed.reply("{number}")
+  expected = listed.reply("{at + 1}")
   has_price = listed.saga.family.people != turn.before.family.people
   var page = named.reply("invite {name}")
   if has_price {
@@ -278,18 +271,6 @@ test "naming somebody with no story does what the list's answer that makes it up
   expect expect_all_as_from_list(storyless_quarrels()) > 0
 }
 
-// Returns the first of a page's numbered answers that has these words, and its number.
-fn answer_with(page: Page, words: Str) -> (Int, Text)? {
-  var number = 1, rest = page.lines.join("\n")
-  while rest.cut_text("\n  {number}. ").1 is some(from_here) {
-    answer = from_here.cut_text("\n  {number + 1}. ").0.words().list().join(" ")
-    if answer.contains(words) { return (number, answer) }
-    number += 1
-  }
-
-  none
-}
-
 fn lifespan(saga: Saga) -> Int {
   player = saga.family.people[saga.life().person]
   birthdays(player.born, player.dies)
@@ -303,15 +284,18 @@ fn expect_can_make_up(turn: Turn) {
 
   name = turn.before.family.people[sibling].name
   for line in ["invite", "invite {name}"] {
-    var session = copy turn.session, shown: Int? = lifespan(turn.before)
-    if answer_with(session.reply(line), " it up with {name}") is some((number, answer))
-        and session.saga.question is some(:invitation(_, _)) {
-      if answer.cut_text("you'd live to ").1 is some(price) { shown = price.cut(',').0.to_int() }
-      _ = session.reply("{number}")
+    var session = copy turn.session, shown: Int? = none
+    page = session.reply(line)
+    if session.saga.question is some(:invitation(_, _)) {
+      offers = numbered_answers(page.lines)
+      at = offers.find_where(offer => offer.contains(" it up with {name}"))
+        else panic("an answer makes it up")
+      shown = lifespan_shown(offers[at])
+      _ = session.reply("{at + 1}")
     }
 
     expect not_speaking_to(session.saga) is none and session.saga.life().estranged is none
-    expect lifespan(session.saga) == shown
+    expect lifespan(session.saga) == (shown else lifespan(turn.before))
   }
 }
 

@@ -39,3 +39,30 @@ fn fits(text: Str, pattern: Str) -> Bool {
 
 expect fits("a b c", "a b c") and fits("a b c", "a~c") and fits("a b c", "~ b ~")
 expect not fits("a b c", "a b") and not fits("a b c", "a~b") and not fits("a b c", "b~")
+
+// Returns the answers to the last question in these lines, each on one line and without its number.
+pub fn numbered_answers(lines: [Text]) -> List<Text> {
+  first = lines.find_last_where(line => line.starts_with("  1. ")) else panic("there's a question")
+  var answers = List<Text>()
+  for line in lines[first..] {
+    if line.strip_prefix("  {answers.size + 1}. ") is some(text) {
+      answers.push(text)
+    } else if line.starts_with("     ") {
+      answers[answers.size - 1] += " {line.trim()}"
+    } else if not line.is_empty() {
+      expect line.starts_with("Choose 1-{answers.size}, ")
+      return answers
+    }
+  }
+
+  panic("a prompt follows the answers")
+}
+
+expect numbered_answers(["  1. Go.", "     [Easy]", "", "  2. Stay.", "", "Choose 1-2, or quit."])
+  == ["Go. [Easy]", "Stay."]
+
+// Returns the age that an answer's price says the player would live to, if it has a price.
+pub fn lifespan_shown(answer: Str) -> Int? {
+  rest = try answer.cut_text("you'd live to ").1
+  rest.cut(',').0.to_int() else panic("a price gives an age")
+}
