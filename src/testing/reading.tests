@@ -66,3 +66,18 @@ pub fn lifespan_shown(answer: Str) -> Int? {
   rest = try answer.cut_text("you'd live to ").1
   rest.cut(',').0.to_int() else panic("a price gives an age")
 }
+
+// Returns what's between the first `start` and the next `end`.
+pub fn between(text: Str, start: Str, end: Str) -> Text {
+  rest = text.cut_text(start).1 else panic("{start} is printed")
+  rest.cut_text(end).0
+}
+
+// Expects these pieces in this order, with anything between them.
+pub fn expect_in_order(text: Str, pieces: [Str]) {
+  var rest = text
+  for piece in pieces {
+    expect rest.contains(piece)
+    rest = rest.cut_text(piece).1 else ""
+  }
+}
