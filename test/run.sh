@@ -38,3 +38,13 @@ grep -q "^Your brother Walter sits down" named
 grep -q "^  1. Make it up with Ida, who has no story to tell" mended
 grep -q "^You have had your visit" mended
 grep -q "^THE END" mended
+
+# The example in README.md prints just what's shown there.
+yes 1 | head -n 7 | "$PROGRAM" --seed 3 | grep -A 4 "1. Swallow it" > example
+diff - example <<'END'
+  1. Swallow it, and ask to be shown.
+     [Easy] "Give a little, and keep everybody."
+  2. Put them back in the window.
+     [Costs 2 years: you'd live to 73, not 75] It goes against what you took
+     from The Silver Watch when you were 13.
+END
