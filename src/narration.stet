@@ -142,7 +142,8 @@ pub fn ask(edit page: Page, saga: Saga, question: Question) {
 }
 
 pub table explain_refusal(refusal: Refusal) -> Text {
-  :grandparents_evening => "This evening is for the grandparent's stories, so nobody else is invited."
+  :grandparents_evening =>
+    "This evening is for the grandparent's stories, so nobody else is invited."
   :already_inviting     => "You are already deciding whom to invite."
   :had_guest            => "You have had your visit, and there is only one in each life."
   :no_listener          => "You have no child of 5 to 17 to hear a story."

@@ -262,7 +262,7 @@ test "invite NAME does what the latest story's number would, and charges no pric
   _ = expect_all_as_from_list(turns(seed, answers))
 }
 
-test "in quarrelsome games, where making it up can have a price, invite NAME does as the list does" {
+test "invite NAME does as the list does in quarrelsome games, where making it up has a price" {
   answers = Answers { ..always_typing(2), is_quarrelsome: true }
   expect List.filled_by(20, seed => expect_all_as_from_list(turns(seed, answers))).sum() > 0
 }
