@@ -10,7 +10,7 @@ pub type Session { seed: Int, saga: Saga, has_quit: Bool = false }
 
 type Command =
   | answer(number: Int)  // This counts from 1.
-  | invite(name: Text?)
+  | invite(name: Str?)
   | why
   | family
   | help
@@ -33,7 +33,8 @@ pub fn Session.reply(edit self, line: Str) -> Page {
   require not @is_over()
 
   var page = Page()
-  match parse_command(line, @answer_count()) {
+  text = line.trim().lower_ascii()
+  match parse_command(text, @answer_count()) {
     some(:answer(number)) => {
       @saga.answer(number - 1)
       @continue_story(edit page)
@@ -53,8 +54,8 @@ pub fn Session.reply(edit self, line: Str) -> Page {
   page
 }
 
-fn parse_command(line: Str, answer_count: Int) -> Command? {
-  text = line.trim().lower_ascii()
+// The text is already trimmed and in lower case.
+fn parse_command(text: Str, answer_count: Int) -> Command? {
   if text.to_int() is some(number) and 1 <= number <= answer_count { return :answer(number) }
   match text {
     "why" => :why
@@ -67,7 +68,7 @@ fn parse_command(line: Str, answer_count: Int) -> Command? {
   }
 }
 
-fn Session.invite(edit self, edit page: Page, name: Text?) {
+fn Session.invite(edit self, edit page: Page, name: Str?) {
   refusal = if name is some(guest) { @saga.invite_by_name(guest) } else { @saga.invite() }
   match refusal {
     some(reason) => page.paragraph(narration.explain_refusal(reason))
