@@ -63,7 +63,13 @@ fn Saga.siblings_stories(self) -> List<EventId> {
     if @life().siblings.has(event.deed.actor) { result.has(id) }
   }
 
-  @life().siblings.flat_map(sibling => @family.choices_of(sibling)).sorted()
+  siblings = @life().siblings
+  var stories = List<EventId>()
+  for id, event in @family.events {
+    if siblings.has(event.deed.actor) { stories.push(id) }
+  }
+
+  stories
 }
 
 // Returns all the stories, and then a way to make it up if none of them gives one.
